@@ -1,0 +1,15 @@
+# Notes
+
+## Open questions about the spec
+- **May a deletion, or a member that has left, ever be forgotten?** The spec doesn't say, and forgetting either too early lets a slow peer bring old facts back. So a deleted key is remembered until its publisher restarts, and a publisher is remembered for good.
+- **Should those furthest behind always go first?** Then one busy publisher could keep a quiet one out of every message, though everyone should eventually learn each fact. So one message in eight, on average, starts with a publisher that's picked at random.
+- **Who numbers the restarts?** The package has no disk or clock, so the caller gives each run of a node a higher generation than the last. "Before a restart" means "in a lower generation".
+
+## Rules that must always hold
+1. **No gaps.** A node's digest never claims a version while it lacks an earlier update that's still current.
+2. **Every message stays within the budget,** and that includes digests.
+3. **Facts from before a publisher's restart never replace facts from after it.**
+4. **A late or repeated message never brings back** a fact that the node knows to be overwritten or deleted.
+5. **Only I change my own facts.**
+6. **The reported changes are exactly what happened to the view.**
+7. **Everyone learns every fact in the end,** as long as nodes keep talking and some messages arrive.
