@@ -1,0 +1,48 @@
+// What one node holds of one publisher's facts. A publisher keeps its own facts in the same way.
+
+// Numbers a publisher's runs. Each restart has a higher one.
+pub type Generation = Int where it >= 0
+
+// Numbers a publisher's updates within a generation, from 1. To be at version 0 is to hold none.
+pub type Version = Int where it >= 0
+
+// An update with no value deletes its key.
+pub data Update { version: Version, key: Text, value: Text? }
+
+// Holds the latest known update of each key, oldest first. An overwritten update is dropped, so it
+// can't be sent. A deletion is kept, since a peer may still hold the value.
+pub type Replica { pub readonly generation: Generation, pub readonly updates: List<Update> }
+
+pub fn Replica.new(generation: Generation) -> Replica { Replica { generation, updates: [] } }
+
+pub fn Replica.version(self) -> Version { @updates.last()?.version else 0 }
+
+pub fn Replica.get(self, key: Str) -> Str? {
+  update = try @updates.first_where(update => update.key == key)
+  try update.value
+}
+
+pub fn Replica.facts(self) -> Map<Text, Text> {
+  var facts = Map<Text, Text>()
+  for update in @updates {
+    if update.value is some(value) { facts[update.key] = value }
+  }
+
+  facts
+}
+
+// Gives a change the next version, unless it changes nothing. Only the publisher may call this.
+pub fn Replica.publish(edit self, key: Str, value: Str?) {
+  if @get(key) != value { @record(Update { version: @version() + 1, key, value }) }
+}
+
+fn Replica.record(edit self, take update: Update) {
+  require update.version > @version()
+
+  @updates.retain(held => held.key != update.key)
+  @updates.push(update)
+}
+
+pub fn Replica.updates_after(self, version: Version) -> [Update] {
+  @updates[@updates.partition_point(update => update.version <= version)..]
+}
