@@ -9,6 +9,17 @@ pub type Version = Int where it >= 0
 // An update with no value deletes its key.
 pub data Update { version: Version, key: Text, value: Text? }
 
+// The updates that the sender holds past the version `after`, oldest first. It may stop early, but
+// it skips none.
+pub data Delta { generation: Generation, after: Version, updates: List<Update> }
+
+// Something that happened to a node's view of one publisher.
+pub type Event =
+  | joined           // The node hadn't heard of the publisher before.
+  | restarted        // A `deleted` follows for each fact from before the restart.
+  | set(Text, Text)  // A key, and its new value.
+  | deleted(Text)
+
 // Holds the latest known update of each key, oldest first. An overwritten update is dropped, so it
 // can't be sent. A deletion is kept, since a peer may still hold the value.
 pub type Replica { pub readonly generation: Generation, pub readonly updates: List<Update> }
@@ -34,6 +45,36 @@ pub fn Replica.facts(self) -> Map<Text, Text> {
 // Gives a change the next version, unless it changes nothing. Only the publisher may call this.
 pub fn Replica.publish(edit self, key: Str, value: Str?) {
   if @get(key) != value { @record(Update { version: @version() + 1, key, value }) }
+}
+
+// Takes in what's new in a delta, and returns what that changed. The delta may be late, repeated or
+// meant for another node.
+pub fn Replica.apply(edit self, delta: Delta) -> List<Event> {
+  if delta.generation < @generation { return [] }
+  var events = List<Event>()
+  if delta.generation > @generation { events = @restart(delta.generation) }
+
+  // These updates would leave a gap. The next digest asks for them again.
+  if delta.after > @version() { return events }
+
+  for update in delta.updates {
+    if update.version <= @version() { continue }
+    if @get(update.key) != update.value { events.push(update.event()) }
+    @record(update)
+  }
+
+  events
+}
+
+fn Replica.restart(edit self, generation: Generation) -> List<Event> {
+  var events: List<Event> = [:restarted]
+  for key, _ in @facts() { events.push(:deleted(key)) }
+  self = Replica.new(generation)
+  events
+}
+
+fn Update.event(self) -> Event {
+  if @value is some(value) { :set(@key, value) } else { :deleted(@key) }
 }
 
 fn Replica.record(edit self, take update: Update) {
