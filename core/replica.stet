@@ -6,6 +6,11 @@ pub type Generation = Int where it >= 0
 // Numbers a publisher's updates within a generation, from 1. To be at version 0 is to hold none.
 pub type Version = Int where it >= 0
 
+// How far a node has got with one publisher. A later generation is further, whatever the versions.
+pub data Position { generation: Generation, version: Version }
+
+pub Position is Ordered
+
 // An update with no value deletes its key.
 pub data Update { version: Version, key: Text, value: Text? }
 
@@ -27,6 +32,10 @@ pub type Replica { pub readonly generation: Generation, pub readonly updates: Li
 pub fn Replica.new(generation: Generation) -> Replica { Replica { generation, updates: [] } }
 
 pub fn Replica.version(self) -> Version { @updates.last()?.version else 0 }
+
+pub fn Replica.position(self) -> Position {
+  Position { generation: @generation, version: @version() }
+}
 
 pub fn Replica.get(self, key: Str) -> Str? {
   update = try @updates.first_where(update => update.key == key)

@@ -1,0 +1,40 @@
+// All that one node knows: its own facts, and a replica of each other publisher's.
+import ./replica { Delta, Event, Generation, Replica }
+
+// Identifies a node, and stays the same when it restarts.
+pub type Name = Text where not it.is_empty()
+
+pub data Change { publisher: Name, event: Event }
+
+// One publisher's part of a message.
+pub data Share { publisher: Name, delta: Delta }
+
+pub type View { pub readonly owner: Name, pub readonly replicas: Map<Name, Replica> }
+
+pub fn View.new(owner: Name, generation: Generation) -> View {
+  var replicas = Map<Name, Replica>()
+  replicas[owner] = Replica.new(generation)
+  View { owner, replicas }
+}
+
+pub fn View.own(self) -> read Replica { @replicas[@owner] }
+
+pub fn View.publish(edit self, key: Str, value: Str?) { @replicas[@owner].publish(key, value) }
+
+// Takes in a message's shares, and returns what they changed, in order.
+pub fn View.apply(edit self, shares: [Share]) -> List<Change> {
+  var changes = List<Change>()
+  for share in shares {
+    publisher = share.publisher
+    if publisher == @owner { continue }
+    if not @replicas.has(publisher) {
+      @replicas[publisher] = Replica.new(share.delta.generation)
+      changes.push(Change { publisher, event: :joined })
+    }
+
+    events = @replicas[publisher].apply(share.delta)
+    for event in take events { changes.push(Change { publisher, event }) }
+  }
+
+  changes
+}
