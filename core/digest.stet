@@ -1,0 +1,18 @@
+// A digest says how far a node has got with each publisher.
+import ./replica { Position }
+import ./view { Name }
+
+pub data Entry { publisher: Name, position: Position }
+
+// If a node's entries don't all fit in a message, it sends a partial digest. That's an unbroken run
+// of them in order of name, which may wrap around from the last name to the first.
+pub data Digest { entries: List<Entry>, is_partial: Bool }
+
+// Whether the digest would list this publisher, if its sender had heard of it. That's how a
+// publisher that the sender lacks is told from one that it had no room for.
+pub fn Digest.covers(self, publisher: Name) -> Bool {
+  if not @is_partial { return true }
+  first = @entries.first()?.publisher else return false
+  last = @entries[@entries.size - 1].publisher
+  if first <= last { first <= publisher <= last } else { publisher >= first or publisher <= last }
+}

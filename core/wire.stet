@@ -1,0 +1,186 @@
+// The bytes of a message, and the exact size of each part, so that one can be filled to its budget.
+//
+//     message = 1 digest | 2 digest | 3 share* 0
+//     digest  = is_partial entry* 0
+//     entry   = name generation version
+//     share   = name generation after update* 0
+//     update  = version key (0 | 1 value)
+//
+// A number is a LEB128 varint, and a text is its size and then its UTF-8. No name is empty and no
+// update has version 0, so a 0 can end each list. Unlike a count, that always takes one byte.
+import cursor { Cursor }
+import leb128
+import ./digest { Digest, Entry }
+import ./replica { Delta, Generation, Position, Update, Version }
+import ./view { Name, Share }
+
+// An exchange starts with an `opening`, which asks for updates and for the peer's own digest. That
+// comes back as an `answer`, which asks only for updates.
+pub type Message = opening(Digest) | answer(Digest) | updates(List<Share>)
+
+const opening_tag: u8 = 1
+const answer_tag: u8 = 2
+const updates_tag: u8 = 3
+const end_of_list: u8 = 0
+
+// The size of a message with no entries, and of one with no shares.
+pub const empty_digest_size = 3
+pub const empty_updates_size = 2
+
+pub fn entry_size(entry: Entry) -> Int {
+  text_size(entry.publisher)
+    + number_size(entry.position.generation)
+    + number_size(entry.position.version)
+}
+
+pub fn empty_share_size(publisher: Name, generation: Generation, after: Version) -> Int {
+  text_size(publisher) + number_size(generation) + number_size(after) + 1
+}
+
+pub fn update_size(update: Update) -> Int {
+  value_size = if update.value is some(value) { text_size(value) } else { 0 }
+  number_size(update.version) + text_size(update.key) + 1 + value_size
+}
+
+fn text_size(text: Str) -> Int { number_size(text.size) + text.size }
+
+// Each byte holds seven bits.
+table number_size(number: Int) -> Int {
+  ..=0x7f                => 1
+  ..=0x3fff              => 2
+  ..=0x1f_ffff           => 3
+  ..=0xfff_ffff          => 4
+  ..=0x7_ffff_ffff       => 5
+  ..=0x3ff_ffff_ffff     => 6
+  ..=0x1_ffff_ffff_ffff  => 7
+  ..=0xff_ffff_ffff_ffff => 8
+  else                   => 9
+}
+
+pub fn encode(message: Message) -> List<u8> {
+  var out = List<u8>()
+  match message {
+    :opening(digest) => put_digest(edit out, opening_tag, digest)
+    :answer(digest) => put_digest(edit out, answer_tag, digest)
+    :updates(shares) => put_shares(edit out, shares)
+  }
+
+  out
+}
+
+fn put_digest(edit out: List<u8>, tag: u8, digest: Digest) {
+  out.push(tag)
+  put_flag(edit out, digest.is_partial)
+  for entry in digest.entries { put_entry(edit out, entry) }
+  out.push(end_of_list)
+}
+
+fn put_entry(edit out: List<u8>, entry: Entry) {
+  put_text(edit out, entry.publisher)
+  put_number(edit out, entry.position.generation)
+  put_number(edit out, entry.position.version)
+}
+
+fn put_shares(edit out: List<u8>, shares: [Share]) {
+  out.push(updates_tag)
+  for share in shares { put_share(edit out, share) }
+  out.push(end_of_list)
+}
+
+fn put_share(edit out: List<u8>, share: Share) {
+  put_text(edit out, share.publisher)
+  put_number(edit out, share.delta.generation)
+  put_number(edit out, share.delta.after)
+  for update in share.delta.updates { put_update(edit out, update) }
+  out.push(end_of_list)
+}
+
+fn put_update(edit out: List<u8>, update: Update) {
+  put_number(edit out, update.version)
+  put_text(edit out, update.key)
+  put_flag(edit out, update.value is not none)
+  if update.value is some(value) { put_text(edit out, value) }
+}
+
+fn put_text(edit out: List<u8>, text: Str) {
+  put_number(edit out, text.size)
+  out.extend(text)
+}
+
+fn put_number(edit out: List<u8>, number: Int) { leb128.put(edit out, u64(number)) }
+
+fn put_flag(edit out: List<u8>, flag: Bool) {
+  out.push(if flag { 1 } else { 0 })
+}
+
+type Malformed {}
+
+// Returns none unless the bytes are exactly one message.
+pub fn decode(bytes: [u8]) -> Message? {
+  var input = cursor.new(bytes)
+  message = read_message(edit input) catch _ { return none }
+  if input.is_at_end() { message } else { none }
+}
+
+fn read_message(edit input: Cursor) -> Message {
+  match input.u8() {
+    wire.opening_tag => :opening(read_digest(edit input))
+    wire.answer_tag => :answer(read_digest(edit input))
+    wire.updates_tag => :updates(read_list(edit input, read_share))
+    else => fail Malformed {}
+  }
+}
+
+fn read_digest(edit input: Cursor) -> Digest {
+  is_partial = read_flag(edit input)
+  Digest { entries: read_list(edit input, read_entry), is_partial }
+}
+
+fn read_entry(edit input: Cursor) -> Entry {
+  publisher = read_name(edit input)
+  generation = read_number(edit input)
+  Entry { publisher, position: Position { generation, version: read_number(edit input) } }
+}
+
+fn read_share(edit input: Cursor) -> Share {
+  publisher = read_name(edit input)
+  generation = read_number(edit input)
+  after = read_number(edit input)
+  updates = read_list(edit input, read_update)
+
+  // An update that came after a later one would be taken for a repeat, and leave a gap.
+  var previous = after
+  for update in updates {
+    if update.version <= previous { fail Malformed {} }
+    previous = update.version
+  }
+
+  Share { publisher, delta: Delta { generation, after, updates } }
+}
+
+fn read_update(edit input: Cursor) -> Update {
+  version = read_number(edit input)
+  key = read_text(edit input)
+  Update { version, key, value: if read_flag(edit input) { read_text(edit input) } else { none } }
+}
+
+fn read_list<T: Owned, E>(edit input: Cursor, read_item: fn(edit Cursor) -> T fails E) -> List<T> {
+  var items = List<T>()
+  while input.rest.first() != end_of_list { items.push(read_item(edit input)) }
+  _ = input.u8()
+  items
+}
+
+fn read_name(edit input: Cursor) -> Name { Name.of(read_text(edit input)) else fail Malformed {} }
+
+fn read_text(edit input: Cursor) -> Text { input.length_prefixed().utf8() else fail Malformed {} }
+
+fn read_number(edit input: Cursor) -> Int { Int.of(input.varint()) else fail Malformed {} }
+
+fn read_flag(edit input: Cursor) -> Bool {
+  match input.u8() {
+    0 => false
+    1 => true
+    else => fail Malformed {}
+  }
+}
