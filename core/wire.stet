@@ -33,6 +33,11 @@ pub fn entry_size(entry: Entry) -> Int {
     + number_size(entry.position.version)
 }
 
+pub fn share_size(share: Share) -> Int {
+  delta = share.delta
+  empty_share_size(share.publisher, delta.generation, delta.after) + delta.updates.sum(update_size)
+}
+
 pub fn empty_share_size(publisher: Name, generation: Generation, after: Version) -> Int {
   text_size(publisher) + number_size(generation) + number_size(after) + 1
 }

@@ -1,0 +1,96 @@
+// Chooses the updates that go in a message. `find_lags` sees what a peer lacks, `rank` decides who
+// goes first, and `fill` takes what fits.
+import random { Rng }
+import ./digest { Digest }
+import ./replica { Delta, Position, Replica, Update, Version }
+import ./view { Name, Share, View }
+import ./wire
+
+// One message in this many, on average, starts with a random publisher.
+const lottery_odds = 8
+
+// How far a peer is behind on one publisher.
+data Lag {
+  publisher: Name,
+  after: Version,          // The peer has everything up to here.
+  missing_updates: Size,   // Overwritten ones don't count, since they'll never be sent.
+  lacks_generation: Bool,  // The peer hasn't heard of the publisher, or of its restart.
+}
+
+// Returns the shares of one message for the peer that sent this digest.
+pub fn select(view: View, digest: Digest, budget: Int, edit rng: Rng) -> List<Share> {
+  require budget >= wire.empty_updates_size
+
+  var lags = find_lags(view, digest)
+  rank(edit lags, edit rng)
+  fill(view, lags, budget - wire.empty_updates_size)
+}
+
+fn find_lags(view: View, digest: Digest) -> List<Lag> {
+  positions = Map.of(digest.entries, entry => (entry.publisher, entry.position))
+  view.replicas.filter_map((publisher, held) => {
+    if digest.covers(publisher) {
+      find_lag(publisher, held, positions.get(publisher))
+    } else {
+      none
+    }
+  })
+}
+
+fn find_lag(publisher: Name, held: Replica, peer: Position?) -> Lag? {
+  if peer is some(position) {
+    if position >= held.position() { return none }
+    if position.generation == held.generation {
+      missing_updates = held.updates_after(position.version).size
+      return Lag { publisher, after: position.version, missing_updates, lacks_generation: false }
+    }
+  }
+
+  Lag { publisher, after: 0, missing_updates: held.updates.size, lacks_generation: true }
+}
+
+// Puts those furthest behind first. Ties go by chance, so that a node's peers don't all send it the
+// same updates.
+fn rank(edit lags: List<Lag>, edit rng: Rng) {
+  rng.shuffle(edit lags)
+
+  // Without the lottery, a publisher that's always busy could shut a quiet one out for good.
+  winners = if not lags.is_empty() and rng.below(lottery_odds) == 0 { 1 } else { 0 }
+  lags[winners..].sort_by_int(lag => -lag.missing_updates)
+}
+
+// Gives each publisher in turn all the room that it can use, and passes on what's left.
+fn fill(view: View, lags: [Lag], room: Int) -> List<Share> {
+  var shares = List<Share>(), left = room
+  for lag in lags {
+    share = share_within(view.replicas[lag.publisher], lag, left) else continue
+    left -= wire.share_size(share)
+    shares.push(share)
+  }
+
+  shares
+}
+
+// Returns none if there's no room to tell the peer anything new.
+fn share_within(held: Replica, lag: Lag, room: Int) -> Share? {
+  header_size = wire.empty_share_size(lag.publisher, held.generation, lag.after)
+  if header_size > room { return none }
+
+  missing = held.updates_after(lag.after)
+  count = count_fitting(missing, room - header_size)
+  if count == 0 and not lag.lacks_generation { return none }
+
+  delta = Delta { generation: held.generation, after: lag.after, updates: missing[..count] }
+  Share { publisher: lag.publisher, delta }
+}
+
+// Stops at the first update that doesn't fit. A later one might, but would leave a gap.
+fn count_fitting(updates: [Update], room: Int) -> Size {
+  var left = room
+  for index, update in updates {
+    left -= wire.update_size(update)
+    if left < 0 { return index }
+  }
+
+  updates.size
+}
