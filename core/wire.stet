@@ -27,6 +27,21 @@ const end_of_list: u8 = 0
 pub const empty_digest_size = 3
 pub const empty_updates_size = 2
 
+const max_number_size = 9
+
+// The least budget with which a node can list a name. A partial digest needs room for two entries,
+// or it could never cover the unknown names between them.
+pub fn budget_for_name(name: Name) -> Int {
+  empty_digest_size + 2 * (text_size(name) + 2 * max_number_size)
+}
+
+// The least budget with which a fact, or its deletion, can be sent at any generation and version.
+pub fn budget_for_fact(publisher: Name, key: Str, value: Str) -> Int {
+  largest = Int.max_value()
+  header_size = empty_share_size(publisher, generation: largest, after: largest)
+  empty_updates_size + header_size + update_size(Update { version: largest, key, value })
+}
+
 pub fn entry_size(entry: Entry) -> Int {
   text_size(entry.publisher)
     + number_size(entry.position.generation)
@@ -59,7 +74,7 @@ table number_size(number: Int) -> Int {
   ..=0x3ff_ffff_ffff     => 6
   ..=0x1_ffff_ffff_ffff  => 7
   ..=0xff_ffff_ffff_ffff => 8
-  else                   => 9
+  else                   => max_number_size
 }
 
 pub fn encode(message: Message) -> List<u8> {

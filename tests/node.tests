@@ -1,0 +1,89 @@
+import gossip { Change, Node, Position, TooLarge }
+import ./helpers { exchange }
+
+test "one exchange carries facts in both directions" {
+  var ann = Node.new("ann", 1), bob = Node.new("bob", 4)
+  ann.set("zone", "east")
+  bob.set("zone", "west")
+  expect exchange(edit ann, edit bob) == [
+    Change { publisher: "bob", event: :joined },
+    Change { publisher: "bob", event: :set("zone", "west") },
+  ]
+
+  expect bob.get("ann", "zone") == "east" and bob.get("bob", "zone") == "west"
+  expect bob.publishers() == ["ann", "bob"]
+  expect ann.position("bob") == Position { generation: 4, version: 1 }
+}
+
+test "nodes that agree swap only digests" {
+  var ann = Node.new("ann", 1), bob = Node.new("bob", 1)
+  ann.set("zone", "east")
+  exchange(edit ann, edit bob)
+  replies = bob.receive(ann.start_exchange()).replies
+  expect replies.size == 1
+  expect ann.receive(replies[0]).replies.is_empty()
+}
+
+test "an unknown publisher has nothing to read" {
+  ann = Node.new("ann", 1)
+  name = each("bob", "")
+  expect ann.get(name, "zone") is none and ann.facts(name) is none and ann.position(name) is none
+}
+
+test "a deletion is relayed by a node that never held the value" {
+  var ann = Node.new("ann", 1), bob = Node.new("bob", 1), cy = Node.new("cy", 1)
+  ann.set("zone", "east")
+  exchange(edit cy, edit ann)
+  ann.delete("zone")
+  exchange(edit bob, edit ann)
+  expect exchange(edit cy, edit bob).has(Change { publisher: "ann", event: :deleted("zone") })
+  expect cy.get("ann", "zone") is none and bob.get("ann", "zone") is none
+}
+
+test "a message from before a restart changes nothing after it" {
+  var ann = Node.new("ann", 1), bob = Node.new("bob", 1)
+  for beat in 1..=9 { ann.set("beat", "{beat}") }
+  delayed = ann.receive(bob.start_exchange()).replies[0]
+
+  ann = Node.new("ann", 2)
+  ann.set("beat", "0")
+  exchange(edit bob, edit ann)
+  expect bob.receive(delayed).changes.is_empty()
+  expect bob.get("ann", "beat") == "0"
+}
+
+test "a budget has to have room for the node's name" {
+  expect Node.new("ann", 1, budget: each(0, 46)) fails TooLarge { needed_budget: 47 }
+  expect Node.new("ann", 1, budget: 47).name() == "ann"
+}
+
+test "the largest fact that's accepted gets through, and so does its deletion" {
+  var ann = Node.new("ann", Int.max_value(), budget: 100), bob = Node.new("bob", 1, budget: 100)
+  key = "k".repeat(63)
+  ann.set(key, "")
+  expect ann.set(key, "v") fails TooLarge { needed_budget: 101 }
+  exchange(edit bob, edit ann)
+  expect bob.get("ann", key) == ""
+
+  ann.delete(key)
+  exchange(edit bob, edit ann)
+  expect bob.get("ann", key) is none
+}
+
+test "a publisher that's too busy to keep up with doesn't shut out a quiet one" {
+  var busy = Node.new("busy", 1, budget: 80), quiet = Node.new("quiet", 1, budget: 80)
+  var reader = Node.new("reader", 1, budget: 80)
+  quiet.set("motto", "slow and steady wins the race")
+  exchange(edit busy, edit quiet)
+  for round in 0..200 {
+    for key in 0..50 { busy.set("{key}", "{round}") }
+    exchange(edit reader, edit busy)
+  }
+
+  expect reader.facts("quiet") == quiet.facts("quiet")
+}
+
+test "other traffic is refused" {
+  var ann = Node.new("ann", 1)
+  expect ann.receive(each("", "GET / HTTP/1.1")) fails :malformed
+}
