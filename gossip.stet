@@ -44,12 +44,22 @@ TooLarge is Shown {
   }
 }
 
-pub type Refusal = malformed
+// Why a message was refused.
+pub type Refusal =
+  | malformed
+  // It has updates from a publisher whose name is too long for this node's digests.
+  | name_too_long(TooLarge)
+  // The peer knows of another run with this node's name, and so would ignore this one's updates.
+  // Stop if that's a live node. Otherwise start again with a generation above the one given here.
+  | superseded(Generation)
 
 Refusal is Shown {
   fn text(self) -> Text {
     match self {
       :malformed => "that isn't a gossip message"
+      :name_too_long(reason) => "a publisher's name is too long: {reason}"
+      :superseded(generation) =>
+        "another run with this node's name has used generation {generation}"
     }
   }
 }
@@ -103,6 +113,8 @@ pub fn Node.start_exchange(edit self) -> List<u8> { wire.encode(:opening(@digest
 // Handles a peer's message. Messages may be lost, repeated or late. A refusal changes nothing.
 pub fn Node.receive(edit self, bytes: [u8]) -> Received fails Refusal {
   message = wire.decode(bytes) else fail :malformed
+  if @refusal(message) is some(reason) { fail reason }
+
   match message {
     :opening(peer) => Received {
       replies: @updates_for(peer) + [wire.encode(:answer(@digest()))],
@@ -110,6 +122,23 @@ pub fn Node.receive(edit self, bytes: [u8]) -> Received fails Refusal {
     }
     :answer(peer) => Received { replies: @updates_for(peer), changes: [] }
     :updates(shares) => Received { replies: [], changes: @view.apply(shares) }
+  }
+}
+
+fn Node.refusal(self, message: wire.Message) -> Refusal? {
+  match message {
+    :opening(peer) | :answer(peer) => {
+      entry = try peer.entries.first_where(entry => entry.publisher == @view.owner)
+      if entry.position > @view.own().position() {
+        :superseded(entry.position.generation)
+      } else {
+        none
+      }
+    }
+    :updates(shares) => {
+      needed_budget = try shares.map(share => wire.budget_for_name(share.publisher)).max()
+      if needed_budget > @budget { :name_too_long(TooLarge { needed_budget }) } else { none }
+    }
   }
 }
 

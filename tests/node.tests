@@ -87,3 +87,39 @@ test "other traffic is refused" {
   var ann = Node.new("ann", 1)
   expect ann.receive(each("", "GET / HTTP/1.1")) fails :malformed
 }
+
+test "a node that restarts without raising its generation is told so, and can recover" {
+  var ann = Node.new("ann", 50), bob = Node.new("bob", 1)
+  ann.set("zone", "east")
+  exchange(edit ann, edit bob)
+
+  ann = Node.new("ann", each(49, 50))
+  expect ann.receive(bob.start_exchange()) fails :superseded(50)
+  expect exchange(edit ann, edit bob) fails :superseded(50)
+  expect ann.get("ann", "zone") is none
+
+  ann = Node.new("ann", 51)
+  ann.set("zone", "west")
+  exchange(edit ann, edit bob)
+  expect bob.get("ann", "zone") == "west"
+}
+
+test "a name that this node could never list is refused" {
+  var ann = Node.new("ann", 1, budget: 60), long = Node.new("n".repeat(10), 1)
+  expect exchange(edit ann, edit long) fails :name_too_long(TooLarge { needed_budget: 61 })
+  expect ann.publishers() == ["ann"]
+}
+
+test "a node with a smaller budget relays only up to a fact that's too large for it" {
+  var ann = Node.new("ann", 1), bob = Node.new("bob", 1, budget: 60), cy = Node.new("cy", 1)
+  ann.set("zone", "east")
+  ann.set("certificate", "x".repeat(100))
+  ann.set("load", "low")
+  exchange(edit bob, edit ann)
+  exchange(edit cy, edit bob)
+  expect bob.facts("ann") == ann.facts("ann")
+  expect cy.position("ann") == Position { generation: 1, version: 1 }
+
+  exchange(edit cy, edit ann)
+  expect cy.facts("ann") == ann.facts("ann")
+}
