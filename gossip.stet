@@ -29,6 +29,7 @@ pub type Node {
   view: View,
   rng: Rng,
 }
+  claim every method { @budget == old @budget }
 
 pub data Received {
   replies: List<List<u8>>,  // Send each of these back to the peer, as a message of its own.
@@ -68,6 +69,8 @@ Refusal is Shown {
 // this name, so use a saved counter or the time.
 pub fn Node.new(name: Name, generation: Generation, budget: Size = default_budget) -> Node
     fails TooLarge {
+  claim if succeeds { result.budget == budget }
+
   needed_budget = wire.budget_for_name(name)
   if needed_budget > budget { fail TooLarge { needed_budget } }
   Node {
@@ -108,10 +111,18 @@ pub fn Node.position(self, publisher: Str) -> Position? {
 pub fn Node.publishers(self) -> List<Name> { @view.replicas.keys().sorted() }
 
 // Returns a message to send to any peer. The replies that follow carry updates in both directions.
-pub fn Node.start_exchange(edit self) -> List<u8> { wire.encode(:opening(@digest())) }
+pub fn Node.start_exchange(edit self) -> List<u8> {
+  claim result.size <= @budget
+
+  wire.encode(:opening(@digest()))
+}
 
 // Handles a peer's message. Messages may be lost, repeated or late. A refusal changes nothing.
 pub fn Node.receive(edit self, bytes: [u8]) -> Received fails Refusal {
+  claim if succeeds {
+    every reply in result.replies { reply.size <= @budget }
+  }
+
   message = wire.decode(bytes) else fail :malformed
   if @refusal(message) is some(reason) { fail reason }
 

@@ -20,6 +20,7 @@ data Lag {
 // Returns the shares of one message for the peer that sent this digest.
 pub fn select(view: View, digest: Digest, budget: Int, edit rng: Rng) -> List<Share> {
   require budget >= wire.empty_updates_size
+  claim wire.updates_size(result) <= budget
 
   var lags = find_lags(view, digest)
   rank(edit lags, edit rng)
@@ -61,36 +62,47 @@ fn rank(edit lags: List<Lag>, edit rng: Rng) {
 
 // Gives each publisher in turn all the room that it can use, and passes on what's left.
 fn fill(view: View, lags: [Lag], room: Int) -> List<Share> {
+  require room >= 0
+  claim result.sum(wire.share_size) <= room
+
   var shares = List<Share>(), left = room
   for lag in lags {
-    share = share_within(view.replicas[lag.publisher], lag, left) else continue
-    left -= wire.share_size(share)
-    shares.push(share)
+    invariant 0 <= left == room - shares.sum(wire.share_size)
+
+    if fit_share(view.replicas[lag.publisher], lag, edit left) is some(share) { shares.push(share) }
   }
 
   shares
 }
 
-// Returns none if there's no room to tell the peer anything new.
-fn share_within(held: Replica, lag: Lag, room: Int) -> Share? {
-  header_size = wire.empty_share_size(lag.publisher, held.generation, lag.after)
-  if header_size > room { return none }
+// Takes the share's size out of the room. Returns none if nothing that's new to the peer fits.
+fn fit_share(held: Replica, lag: Lag, edit room: Int) -> Share? {
+  require room >= 0
+  claim 0 <= room == old room - if result is some(share) { wire.share_size(share) } else { 0 }
 
-  missing = held.updates_after(lag.after)
-  count = count_fitting(missing, room - header_size)
-  if count == 0 and not lag.lacks_generation { return none }
+  var left = room - wire.empty_share_size(lag.publisher, held.generation, lag.after)
+  if left < 0 { return none }
 
-  delta = Delta { generation: held.generation, after: lag.after, updates: missing[..count] }
+  updates = fit_updates(held.updates_after(lag.after), edit left)
+  if updates.is_empty() and not lag.lacks_generation { return none }
+
+  room = left
+  delta = Delta { generation: held.generation, after: lag.after, updates }
   Share { publisher: lag.publisher, delta }
 }
 
 // Stops at the first update that doesn't fit. A later one might, but would leave a gap.
-fn count_fitting(updates: [Update], room: Int) -> Size {
-  var left = room
+fn fit_updates(updates: [Update], edit room: Int) -> [Update] {
+  require room >= 0
+  claim 0 <= room == old room - result.sum(wire.update_size)
+
   for index, update in updates {
-    left -= wire.update_size(update)
-    if left < 0 { return index }
+    invariant 0 <= room == old room - updates[..index].sum(wire.update_size)
+
+    size = wire.update_size(update)
+    if size > room { return updates[..index] }
+    room -= size
   }
 
-  updates.size
+  updates
 }

@@ -9,11 +9,14 @@ import ./wire
 // some name.
 pub fn summarize(view: View, budget: Int, edit rng: Rng) -> Digest {
   require budget >= wire.empty_digest_size
+  claim wire.digest_size(result) <= budget
 
   names = view.replicas.keys().sorted()
   start = rng.below(names.size)
   var entries = List<Entry>(), left = budget - wire.empty_digest_size
   for offset in 0..names.size {
+    invariant 0 <= left == budget - wire.empty_digest_size - entries.sum(wire.entry_size)
+
     publisher = names[(start + offset) % names.size]
     entry = Entry { publisher, position: view.replicas[publisher].position() }
     left -= wire.entry_size(entry)

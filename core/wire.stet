@@ -42,15 +42,28 @@ pub fn budget_for_fact(publisher: Name, key: Str, value: Str) -> Int {
   empty_updates_size + header_size + update_size(Update { version: largest, key, value })
 }
 
+pub spec fn message_size(message: Message) -> Int {
+  match message {
+    :opening(digest) | :answer(digest) => digest_size(digest)
+    :updates(shares) => updates_size(shares)
+  }
+}
+
+pub spec fn digest_size(digest: Digest) -> Int {
+  empty_digest_size + digest.entries.sum(entry_size)
+}
+
+pub spec fn updates_size(shares: [Share]) -> Int { empty_updates_size + shares.sum(share_size) }
+
+pub spec fn share_size(share: Share) -> Int {
+  delta = share.delta
+  empty_share_size(share.publisher, delta.generation, delta.after) + delta.updates.sum(update_size)
+}
+
 pub fn entry_size(entry: Entry) -> Int {
   text_size(entry.publisher)
     + number_size(entry.position.generation)
     + number_size(entry.position.version)
-}
-
-pub fn share_size(share: Share) -> Int {
-  delta = share.delta
-  empty_share_size(share.publisher, delta.generation, delta.after) + delta.updates.sum(update_size)
 }
 
 pub fn empty_share_size(publisher: Name, generation: Generation, after: Version) -> Int {
@@ -78,6 +91,8 @@ table number_size(number: Int) -> Int {
 }
 
 pub fn encode(message: Message) -> List<u8> {
+  claim result.size == message_size(message)
+
   var out = List<u8>()
   match message {
     :opening(digest) => put_digest(edit out, opening_tag, digest)
@@ -89,6 +104,8 @@ pub fn encode(message: Message) -> List<u8> {
 }
 
 fn put_digest(edit out: List<u8>, tag: u8, digest: Digest) {
+  claim out.size == old out.size + digest_size(digest)
+
   out.push(tag)
   put_flag(edit out, digest.is_partial)
   for entry in digest.entries { put_entry(edit out, entry) }
@@ -96,26 +113,45 @@ fn put_digest(edit out: List<u8>, tag: u8, digest: Digest) {
 }
 
 fn put_entry(edit out: List<u8>, entry: Entry) {
+  claim out.size == old out.size + entry_size(entry)
+
   put_text(edit out, entry.publisher)
   put_number(edit out, entry.position.generation)
   put_number(edit out, entry.position.version)
 }
 
 fn put_shares(edit out: List<u8>, shares: [Share]) {
+  claim out.size == old out.size + updates_size(shares)
+
   out.push(updates_tag)
-  for share in shares { put_share(edit out, share) }
+  for index, share in shares {
+    invariant out.size == old out.size + 1 + shares[..index].sum(share_size)
+
+    put_share(edit out, share)
+  }
+
   out.push(end_of_list)
 }
 
 fn put_share(edit out: List<u8>, share: Share) {
+  claim out.size == old out.size + share_size(share)
+
   put_text(edit out, share.publisher)
   put_number(edit out, share.delta.generation)
   put_number(edit out, share.delta.after)
-  for update in share.delta.updates { put_update(edit out, update) }
+  for index, update in share.delta.updates {
+    invariant out.size + share.delta.updates[index..].sum(update_size) + 1
+      == old out.size + share_size(share)
+
+    put_update(edit out, update)
+  }
+
   out.push(end_of_list)
 }
 
 fn put_update(edit out: List<u8>, update: Update) {
+  claim out.size == old out.size + update_size(update)
+
   put_number(edit out, update.version)
   put_text(edit out, update.key)
   put_flag(edit out, update.value is not none)
@@ -123,11 +159,18 @@ fn put_update(edit out: List<u8>, update: Update) {
 }
 
 fn put_text(edit out: List<u8>, text: Str) {
+  claim out.size == old out.size + text_size(text)
+
   put_number(edit out, text.size)
   out.extend(text)
 }
 
-fn put_number(edit out: List<u8>, number: Int) { leb128.put(edit out, u64(number)) }
+fn put_number(edit out: List<u8>, number: Int) {
+  require number >= 0
+  claim out.size == old out.size + number_size(number)
+
+  leb128.put(edit out, u64(number))
+}
 
 fn put_flag(edit out: List<u8>, flag: Bool) {
   out.push(if flag { 1 } else { 0 })
