@@ -123,6 +123,10 @@ pub fn Node.receive(edit self, bytes: [u8]) -> Received fails Refusal {
     every reply in result.replies { reply.size <= @budget }
   }
 
+  claim @view.is_no_older_than(old @view)
+  claim @view.own() == (old @view).own()
+  claim if fails { identical(self, old self) }
+
   message = wire.decode(bytes) else fail :malformed
   if @refusal(message) is some(reason) { fail reason }
 

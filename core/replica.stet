@@ -28,6 +28,11 @@ pub type Event =
 // Holds the latest known update of each key, oldest first. An overwritten update is dropped, so it
 // can't be sent. A deletion is kept, since a peer may still hold the value.
 pub type Replica { pub readonly generation: Generation, pub readonly updates: List<Update> }
+  claim is_ascending(@updates)
+  claim every update in @updates { 0 < update.version <= last_version(@updates) }
+  claim every i in 0..@updates.size {
+    every j in 0..i { @updates[j].key != @updates[i].key }
+  }
 
 pub fn Replica.new(generation: Generation) -> Replica { Replica { generation, updates: [] } }
 
@@ -38,6 +43,10 @@ pub fn Replica.position(self) -> Position {
 }
 
 pub fn Replica.get(self, key: Str) -> Str? {
+  claim every update in @updates {
+    if update.key == key { result == update.value }
+  }
+
   update = try @updates.first_where(update => update.key == key)
   try update.value
 }
@@ -53,12 +62,26 @@ pub fn Replica.facts(self) -> Map<Text, Text> {
 
 // Gives a change the next version, unless it changes nothing. Only the publisher may call this.
 pub fn Replica.publish(edit self, key: Str, value: Str?) {
+  claim @generation == old @generation
+
   if @get(key) != value { @record(Update { version: @version() + 1, key, value }) }
 }
 
 // Takes in what's new in a delta, and returns what that changed. The delta may be late, repeated or
 // meant for another node.
 pub fn Replica.apply(edit self, delta: Delta) -> List<Event> {
+  claim @is_no_older_than(old self)
+  claim @generation == max(old @generation, delta.generation)
+  claim if delta.generation < old @generation { self == old self }
+  claim if delta.generation > old @generation {
+    every update in @updates { delta.updates.has(update) }
+  }
+
+  // A delta that follows on from what's held is taken to its end.
+  claim if delta.generation == @generation and delta.after <= @version() {
+    every update in delta.updates { update.version <= @version() }
+  }
+
   if delta.generation < @generation { return [] }
   var events = List<Event>()
   if delta.generation > @generation { events = @restart(delta.generation) }
@@ -88,6 +111,12 @@ fn Update.event(self) -> Event {
 
 fn Replica.record(edit self, take update: Update) {
   require update.version > @version()
+  claim @generation == old @generation and @version() == old update.version
+  claim @updates.has(old update)
+  claim every held in old @updates { held.key == old update.key or @updates.has(held) }
+  claim every held in @updates {
+    held == old update or (held.key != old update.key and (old @updates).has(held))
+  }
 
   @updates.retain(held => held.key != update.key)
   @updates.push(update)
@@ -95,4 +124,24 @@ fn Replica.record(edit self, take update: Update) {
 
 pub fn Replica.updates_after(self, version: Version) -> [Update] {
   @updates[@updates.partition_point(update => update.version <= version)..]
+}
+
+// The claims are written in these terms.
+
+pub spec fn is_ascending(updates: [Update]) -> Bool {
+  every i in 0..updates.size {
+    every j in 0..i { updates[j].version < updates[i].version }
+  }
+}
+
+pub spec fn last_version(updates: [Update]) -> Int {
+  if updates.size == 0 { 0 } else { updates[updates.size - 1].version }
+}
+
+// It's in a later generation, or else all that it has gained is newer than all that it had.
+pub spec fn Replica.is_no_older_than(self, before: Replica) -> Bool {
+  if @generation != before.generation { return @generation > before.generation }
+  @version() >= before.version() and every update in @updates {
+    before.updates.has(update) or update.version > before.version()
+  }
 }

@@ -10,6 +10,7 @@ pub data Change { publisher: Name, event: Event }
 pub data Share { publisher: Name, delta: Delta }
 
 pub type View { pub readonly owner: Name, pub readonly replicas: Map<Name, Replica> }
+  claim @replicas.has(@owner)
 
 pub fn View.new(owner: Name, generation: Generation) -> View {
   var replicas = Map<Name, Replica>()
@@ -23,6 +24,18 @@ pub fn View.publish(edit self, key: Str, value: Str?) { @replicas[@owner].publis
 
 // Takes in a message's shares, and returns what they changed, in order.
 pub fn View.apply(edit self, shares: [Share]) -> List<Change> {
+  claim @owner == old @owner and @own() == (old self).own()
+  claim @is_no_older_than(old self)
+
+  // Shares from before a publisher's restart do nothing to it, and nor do other publishers'.
+  claim every name, before in old @replicas {
+    if every share in shares {
+      share.publisher != name or share.delta.generation < before.generation
+    } {
+      @replicas.get(name) == before
+    }
+  }
+
   var changes = List<Change>()
   for share in shares {
     publisher = share.publisher
@@ -37,4 +50,10 @@ pub fn View.apply(edit self, shares: [Share]) -> List<Change> {
   }
 
   changes
+}
+
+pub spec fn View.is_no_older_than(self, before: View) -> Bool {
+  every name, earlier in before.replicas {
+    @replicas.get(name) is some(later) and later.is_no_older_than(earlier)
+  }
 }
