@@ -63,6 +63,7 @@ pub fn Replica.facts(self) -> Map<Text, Text> {
 // Gives a change the next version, unless it changes nothing. Only the publisher may call this.
 pub fn Replica.publish(edit self, key: Str, value: Str?) {
   claim @generation == old @generation
+  claim @is_no_older_than(old self)
 
   if @get(key) != value { @record(Update { version: @version() + 1, key, value }) }
 }
@@ -77,7 +78,11 @@ pub fn Replica.apply(edit self, delta: Delta) -> List<Event> {
     every update in @updates { delta.updates.has(update) }
   }
 
-  // A delta that follows on from what's held is taken to its end.
+  claim every source: Replica {
+    if (old self).follows(source) and delta.follows(source) { @follows(source) }
+  }
+
+  // A delta that leaves no gap is taken to its end.
   claim if delta.generation == @generation and delta.after <= @version() {
     every update in delta.updates { update.version <= @version() }
   }
@@ -89,7 +94,13 @@ pub fn Replica.apply(edit self, delta: Delta) -> List<Event> {
   // These updates would leave a gap. The next digest asks for them again.
   if delta.after > @version() { return events }
 
-  for update in delta.updates {
+  for index, update in delta.updates {
+    invariant every done in delta.updates[..index] { done.version <= @version() }
+    invariant delta.after <= @version()
+    invariant every source: Replica {
+      if (old self).follows(source) and delta.follows(source) { @follows(source) }
+    }
+
     if update.version <= @version() { continue }
     if @get(update.key) != update.value { events.push(update.event()) }
     @record(update)
@@ -123,6 +134,10 @@ fn Replica.record(edit self, take update: Update) {
 }
 
 pub fn Replica.updates_after(self, version: Version) -> [Update] {
+  claim is_ascending(result)
+  claim every update in result { update.version > version and @updates.has(update) }
+  claim every update in @updates { update.version <= version or result.has(update) }
+
   @updates[@updates.partition_point(update => update.version <= version)..]
 }
 
@@ -144,4 +159,40 @@ pub spec fn Replica.is_no_older_than(self, before: Replica) -> Bool {
   @version() >= before.version() and every update in @updates {
     before.updates.has(update) or update.version > before.version()
   }
+}
+
+// The rule against gaps. `source` is the publisher's own replica, so its updates are the ones that
+// are still current. This has each of those up to its version, and nothing from ahead of the
+// source.
+pub spec fn Replica.follows(self, source: Replica) -> Bool {
+  if @generation != source.generation { return @generation < source.generation }
+  is_gapless(@updates, 0, source)
+}
+
+// The same rule for a delta, over the versions that it spans.
+pub spec fn Delta.follows(self, source: Replica) -> Bool {
+  if @generation != source.generation { return @generation < source.generation }
+  is_ascending(@updates) and is_gapless(@updates, @after, source)
+}
+
+pub spec fn is_gapless(updates: [Update], after: Int, source: Replica) -> Bool {
+  (every update in updates { source.has_reached(update) }) and every current in source.updates {
+    if after < current.version <= last_version(updates) { updates.has(current) }
+  }
+}
+
+// Whether the update is no later than what this holds, both in all and for its key.
+pub spec fn Replica.has_reached(self, update: Update) -> Bool {
+  update.version <= @version()
+    and every held in @updates { held.key != update.key or update.version <= held.version }
+}
+
+// Whether this has the first few of the updates that are held past its `after`.
+pub spec fn Delta.is_cut_from(self, held: Replica) -> Bool {
+  @generation == held.generation
+    and is_ascending(@updates)
+    and (every update in @updates { update.version > @after and held.updates.has(update) })
+    and every update in held.updates {
+      if @after < update.version <= last_version(@updates) { @updates.has(update) }
+    }
 }

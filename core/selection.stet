@@ -20,6 +20,7 @@ data Lag {
 // Returns the shares of one message for the peer that sent this digest.
 pub fn select(view: View, digest: Digest, budget: Int, edit rng: Rng) -> List<Share> {
   require budget >= wire.empty_updates_size
+  claim every share in result { share.is_cut_from(view) }
   claim wire.updates_size(result) <= budget
 
   var lags = find_lags(view, digest)
@@ -63,6 +64,7 @@ fn rank(edit lags: List<Lag>, edit rng: Rng) {
 // Gives each publisher in turn all the room that it can use, and passes on what's left.
 fn fill(view: View, lags: [Lag], room: Int) -> List<Share> {
   require room >= 0
+  claim every share in result { share.is_cut_from(view) }
   claim result.sum(wire.share_size) <= room
 
   var shares = List<Share>(), left = room
@@ -78,6 +80,10 @@ fn fill(view: View, lags: [Lag], room: Int) -> List<Share> {
 // Takes the share's size out of the room. Returns none if nothing that's new to the peer fits.
 fn fit_share(held: Replica, lag: Lag, edit room: Int) -> Share? {
   require room >= 0
+  claim if result is some(share) {
+    share.publisher == lag.publisher and share.delta.is_cut_from(held)
+  }
+
   claim 0 <= room == old room - if result is some(share) { wire.share_size(share) } else { 0 }
 
   var left = room - wire.empty_share_size(lag.publisher, held.generation, lag.after)
@@ -94,6 +100,7 @@ fn fit_share(held: Replica, lag: Lag, edit room: Int) -> Share? {
 // Stops at the first update that doesn't fit. A later one might, but would leave a gap.
 fn fit_updates(updates: [Update], edit room: Int) -> [Update] {
   require room >= 0
+  claim result.is_prefix_of(updates)
   claim 0 <= room == old room - result.sum(wire.update_size)
 
   for index, update in updates {

@@ -20,12 +20,27 @@ pub fn View.new(owner: Name, generation: Generation) -> View {
 
 pub fn View.own(self) -> read Replica { @replicas[@owner] }
 
-pub fn View.publish(edit self, key: Str, value: Str?) { @replicas[@owner].publish(key, value) }
+pub fn View.publish(edit self, key: Str, value: Str?) {
+  claim @owner == old @owner and @own().is_no_older_than((old self).own())
+  claim every name: Name {
+    name == @owner or @replicas.get(name) == (old @replicas).get(name)
+  }
+
+  @replicas[@owner].publish(key, value)
+}
 
 // Takes in a message's shares, and returns what they changed, in order.
 pub fn View.apply(edit self, shares: [Share]) -> List<Change> {
   claim @owner == old @owner and @own() == (old self).own()
   claim @is_no_older_than(old self)
+
+  claim every name: Name {
+    every source: Replica {
+      if (old self).follows(name, source) and all_follow(shares, name, source) {
+        @follows(name, source)
+      }
+    }
+  }
 
   // Shares from before a publisher's restart do nothing to it, and nor do other publishers'.
   claim every name, before in old @replicas {
@@ -56,4 +71,17 @@ pub spec fn View.is_no_older_than(self, before: View) -> Bool {
   every name, earlier in before.replicas {
     @replicas.get(name) is some(later) and later.is_no_older_than(earlier)
   }
+}
+
+// The rule against gaps, for the publisher with this name, whose own replica is `source`.
+pub spec fn View.follows(self, name: Name, source: Replica) -> Bool {
+  if @replicas.get(name) is some(held) { held.follows(source) } else { true }
+}
+
+pub spec fn all_follow(shares: [Share], name: Name, source: Replica) -> Bool {
+  every share in shares { share.publisher != name or share.delta.follows(source) }
+}
+
+pub spec fn Share.is_cut_from(self, sender: View) -> Bool {
+  sender.replicas.get(@publisher) is some(held) and @delta.is_cut_from(held)
 }
