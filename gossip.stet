@@ -12,10 +12,9 @@ import ./core/summary
 import ./core/view { View }
 import ./core/wire
 
-pub type Version = replica.Version
-
 pub type Name = view.Name
 pub type Generation = replica.Generation
+pub type Version = replica.Version
 pub type Position = replica.Position
 pub type Change = view.Change
 pub type Event = replica.Event

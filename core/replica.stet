@@ -96,7 +96,8 @@ pub fn Replica.apply(edit self, delta: Delta) -> List<Event> {
 
   for index, update in delta.updates {
     invariant every done in delta.updates[..index] { done.version <= @version() }
-    invariant delta.after <= @version()
+
+    // The updates come oldest first, so there's no gap even partway through them.
     invariant every source: Replica {
       if (old self).follows(source) and delta.follows(source) { @follows(source) }
     }

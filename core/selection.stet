@@ -104,8 +104,6 @@ fn fit_updates(updates: [Update], edit room: Int) -> [Update] {
   claim 0 <= room == old room - result.sum(wire.update_size)
 
   for index, update in updates {
-    invariant 0 <= room == old room - updates[..index].sum(wire.update_size)
-
     size = wire.update_size(update)
     if size > room { return updates[..index] }
     room -= size

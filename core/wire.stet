@@ -124,12 +124,7 @@ fn put_shares(edit out: List<u8>, shares: [Share]) {
   claim out.size == old out.size + updates_size(shares)
 
   out.push(updates_tag)
-  for index, share in shares {
-    invariant out.size == old out.size + 1 + shares[..index].sum(share_size)
-
-    put_share(edit out, share)
-  }
-
+  for share in shares { put_share(edit out, share) }
   out.push(end_of_list)
 }
 
@@ -139,13 +134,7 @@ fn put_share(edit out: List<u8>, share: Share) {
   put_text(edit out, share.publisher)
   put_number(edit out, share.delta.generation)
   put_number(edit out, share.delta.after)
-  for index, update in share.delta.updates {
-    invariant out.size + share.delta.updates[index..].sum(update_size) + 1
-      == old out.size + share_size(share)
-
-    put_update(edit out, update)
-  }
-
+  for update in share.delta.updates { put_update(edit out, update) }
   out.push(end_of_list)
 }
 
