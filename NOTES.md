@@ -13,3 +13,12 @@
 5. **Only I change my own facts.**
 6. **The reported changes are exactly what happened to the view.**
 7. **Everyone learns every fact in the end,** as long as nodes keep talking and some messages arrive.
+
+## Other rules
+- Names, keys and values are text. A key or a value may be empty, but a name may not, and a generation can't be negative.
+- Setting a key to the value that it has, or deleting one that isn't there, uses no version and sends nothing.
+- A node's own `set` and `delete` aren't reported as changes, and nor is an update that leaves a fact as it was.
+- A restart is reported as `restarted` and then a `deleted` for each old fact, even one that the new run sets again.
+- A publisher is reported as `joined` or `restarted` even if it has no facts, or none that fit in that message.
+- Facts that were set together may arrive in different messages.
+- A node accepts a message that's larger than its own budget.
