@@ -54,6 +54,10 @@ test "overwritten updates aren't sent, and don't count as being behind" {
   var known = view_of([("a", 2)])
   for beat in 1..=100 { known.publish("beat", "{beat}") }
   expect usual_selection(known, digest_of([])) == "a[1, 2] z[100]"
+
+  // It's the same for a peer that hasn't heard of "z", or of its restart.
+  entries: List<Entry> = each([], [entry("z", 7, generation: 0)])
+  expect usual_selection(known, Digest { entries, is_partial: false }) == "a[1, 2] z[100]"
 }
 
 test "a peer on an earlier generation gets everything, and one on a later gets nothing" {

@@ -1,4 +1,4 @@
-import gossip { Change, Node, Position, TooLarge }
+import gossip { Change, Name, Node, Position, TooLarge }
 import ./helpers { exchange }
 
 test "one exchange carries facts in both directions" {
@@ -108,6 +108,44 @@ test "a name that this node could never list is refused" {
   var ann = Node.new("ann", 1, budget: 60), long = Node.new("n".repeat(10), 1)
   expect exchange(edit ann, edit long) fails :name_too_long(TooLarge { needed_budget: 61 })
   expect ann.publishers() == ["ann"]
+}
+
+test "a name that's too long doesn't get in beside a short one" {
+  var ann = Node.new("ann", 1, budget: 60), bob = Node.new("bob", 1)
+  var long = Node.new("n".repeat(10), 1)
+  exchange(edit bob, edit long)
+
+  // The one with a fact usually comes first in the message.
+  if each(true, false) { bob.set("zone", "east") } else { long.set("zone", "east") }
+  exchange(edit bob, edit long)
+  expect exchange(edit ann, edit bob) fails :name_too_long(TooLarge { needed_budget: 61 })
+  expect ann.publishers() == ["ann"]
+}
+
+test "the longest name that a node can list is accepted" {
+  var ann = Node.new("ann", 1, budget: 61), long = Node.new("n".repeat(10), 1)
+  exchange(edit ann, edit long)
+  expect ann.publishers() == ["ann", "nnnnnnnnnn"]
+}
+
+// The order in which a new node passes on the same twelve publishers, which are equally far behind.
+fn relay_order(name: Name, generation: Int) -> List<Name> {
+  var relay = Node.new(name, generation), reader = Node.new("reader", 1)
+  for index in 0..12 {
+    var publisher = Node.new("publisher {index}", 1)
+    publisher.set("zone", "east")
+    _ = relay.receive(publisher.receive(reader.start_exchange()).replies[0])
+  }
+
+  changes = exchange(edit reader, edit relay)
+  changes.filter(change => change.event is :set(_, _)).map(change => change.publisher)
+}
+
+test "each run of each node breaks ties in its own way, and does so repeatably" {
+  order = relay_order("ann", 1)
+  expect order.size == 12 and order == relay_order("ann", 1)
+  expect order != relay_order("bob", 1)
+  expect order != relay_order("ann", 2)
 }
 
 test "a node with a smaller budget relays only up to a fact that's too large for it" {
