@@ -96,6 +96,19 @@ test "an update that doesn't fit holds back its publisher's later ones, but nobo
   expect usual_selection(known, digest_of([]), budget_for(2, 3)) == "z[1] a[1]"
 }
 
+test "a publisher that doesn't fit at all leaves its room to the next" {
+  var known = view_of([("a", 1)])
+  known.publish("0", "v".repeat(50))
+  known.publish("1", "v")
+  expect tally(known, digest_of([]), budget_for(1, 1)).keys() == ["a[1]"]
+}
+
+test "news of a start fits in the last bytes of a message" {
+  known = view_of([("a", 0)])
+  expect usual_selection(known, digest_of([]), budget_for(1, 0)) == "a[]"
+  expect usual_selection(known, digest_of([]), budget_for(1, 0) - 1) == ""
+}
+
 test "publishers that are equally far behind go first equally often" {
   counts = tally(view_of([("a", 1), ("b", 1)]), digest_of([]), budget_for(1, 1))
   expect counts.size == 2 and 350 <= counts["a[1]"] <= 450
@@ -104,4 +117,10 @@ test "publishers that are equally far behind go first equally often" {
 test "the quieter of two publishers goes first about one time in sixteen" {
   counts = tally(view_of([("a", 9), ("b", 1)]), digest_of([]), budget_for(1, 1))
   expect counts.size == 2 and 30 <= counts["b[1]"] <= 70
+}
+
+test "publishers that the peer has caught up with don't lower the quieter one's chances" {
+  known = view_of([("a", 9), ("b", 1), ("c", 1), ("d", 1), ("e", 1), ("f", 1)])
+  peer = digest_of([entry("c", 1), entry("d", 1), entry("e", 1), entry("f", 1)])
+  expect 30 <= tally(known, peer, budget_for(1, 1))["b[1]"] <= 70
 }

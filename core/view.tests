@@ -28,3 +28,9 @@ test "a message can't change the owner's facts" {
   expect view.apply([first_share("ann", each(0, 1, 2))]).is_empty()
   expect view == View.new("ann", 1)
 }
+
+test "a share about the owner doesn't hold back the ones after it" {
+  var view = View.new("ann", 1)
+  _ = view.apply([first_share("ann", 2), first_share("bob", 1)])
+  expect view.replicas["bob"].get("zone") == "east"
+}

@@ -70,6 +70,32 @@ test "the largest fact that's accepted gets through, and so does its deletion" {
   expect bob.get("ann", key) is none
 }
 
+test "the publisher's name counts toward the size of a fact" {
+  size = each(1, 29)
+  var node = Node.new("n".repeat(size), 1, budget: 100)
+  node.set("", "v".repeat(66 - size))
+  expect node.set("", "v".repeat(67 - size)) fails TooLarge { needed_budget: 101 }
+  expect node.get(node.name(), "") == "v".repeat(66 - size)
+}
+
+test "a node fills its digests and its updates to the last byte of the default budget" {
+  var hub = Node.new("hub", 1), reader = Node.new("new", 1)
+  expect hub.budget == 1200
+
+  // The message takes 2 bytes, the share 7, and each update 6 and its value.
+  hub.set("a", "v".repeat(600))
+  hub.set("b", "v".repeat(579))
+  expect hub.receive(reader.start_exchange()).replies[0].size == 1200
+
+  // The digest takes 3 bytes, the hub's entry 6, and each other entry 4 and its name.
+  for name in ["a".repeat(394), "b".repeat(393), "c".repeat(392)] {
+    var peer = Node.new(Name.of(name) else panic("an empty name"), 1)
+    exchange(edit hub, edit peer)
+  }
+
+  expect hub.start_exchange().size == 1200
+}
+
 test "a publisher that's too busy to keep up with doesn't shut out a quiet one" {
   var busy = Node.new("busy", 1, budget: 80), quiet = Node.new("quiet", 1, budget: 80)
   var reader = Node.new("reader", 1, budget: 80)
@@ -102,6 +128,15 @@ test "a node that restarts without raising its generation is told so, and can re
   ann.set("zone", "west")
   exchange(edit ann, edit bob)
   expect bob.get("ann", "zone") == "west"
+}
+
+test "a node is told of a later run with its name, even one with fewer updates" {
+  var ann = Node.new("ann", 50), bob = Node.new("bob", 1)
+  exchange(edit ann, edit bob)
+
+  ann = Node.new("ann", 49)
+  ann.set("zone", "east")
+  expect ann.receive(bob.start_exchange()) fails :superseded(50)
 }
 
 test "a name that this node could never list is refused" {
