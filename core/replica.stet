@@ -188,6 +188,11 @@ pub spec fn Replica.has_reached(self, update: Update) -> Bool {
     and every held in @updates { held.key != update.key or update.version <= held.version }
 }
 
+// The versions rise, starting from `after`.
+pub spec fn Delta.is_well_formed(self) -> Bool {
+  is_ascending(@updates) and every update in @updates { update.version > @after }
+}
+
 // Whether this has the first few of the updates that are held past its `after`.
 pub spec fn Delta.is_cut_from(self, held: Replica) -> Bool {
   @generation == held.generation

@@ -14,6 +14,8 @@ import ./digest { Digest, Entry }
 import ./replica { Delta, Generation, Position, Update, Version }
 import ./view { Name, Share }
 
+part layout
+
 // An exchange starts with an `opening`, which asks for updates and for the peer's own digest. That
 // comes back as an `answer`, which asks only for updates.
 pub type Message = opening(Digest) | answer(Digest) | updates(List<Share>)
@@ -91,6 +93,7 @@ table number_size(number: Int) -> Int {
 }
 
 pub fn encode(message: Message) -> List<u8> {
+  claim result == message_bytes(message)
   claim result.size == message_size(message)
 
   var out = List<u8>()
@@ -104,6 +107,7 @@ pub fn encode(message: Message) -> List<u8> {
 }
 
 fn put_digest(edit out: List<u8>, tag: u8, digest: Digest) {
+  claim out == old out + [tag] + digest_bytes(digest)
   claim out.size == old out.size + digest_size(digest)
 
   out.push(tag)
@@ -113,6 +117,7 @@ fn put_digest(edit out: List<u8>, tag: u8, digest: Digest) {
 }
 
 fn put_entry(edit out: List<u8>, entry: Entry) {
+  claim out == old out + entry_bytes(entry)
   claim out.size == old out.size + entry_size(entry)
 
   put_text(edit out, entry.publisher)
@@ -121,6 +126,7 @@ fn put_entry(edit out: List<u8>, entry: Entry) {
 }
 
 fn put_shares(edit out: List<u8>, shares: [Share]) {
+  claim out == old out + [updates_tag] + shares_bytes(shares)
   claim out.size == old out.size + updates_size(shares)
 
   out.push(updates_tag)
@@ -129,6 +135,7 @@ fn put_shares(edit out: List<u8>, shares: [Share]) {
 }
 
 fn put_share(edit out: List<u8>, share: Share) {
+  claim out == old out + share_bytes(share)
   claim out.size == old out.size + share_size(share)
 
   put_text(edit out, share.publisher)
@@ -139,6 +146,7 @@ fn put_share(edit out: List<u8>, share: Share) {
 }
 
 fn put_update(edit out: List<u8>, update: Update) {
+  claim out == old out + update_bytes(update)
   claim out.size == old out.size + update_size(update)
 
   put_number(edit out, update.version)
@@ -148,6 +156,7 @@ fn put_update(edit out: List<u8>, update: Update) {
 }
 
 fn put_text(edit out: List<u8>, text: Str) {
+  claim out == old out + text_bytes(text)
   claim out.size == old out.size + text_size(text)
 
   put_number(edit out, text.size)
@@ -156,6 +165,7 @@ fn put_text(edit out: List<u8>, text: Str) {
 
 fn put_number(edit out: List<u8>, number: Int) {
   require number >= 0
+  claim out == old out + leb128.encoding(number)
   claim out.size == old out.size + number_size(number)
 
   leb128.put(edit out, u64(number))
@@ -169,36 +179,64 @@ type Malformed {}
 
 // Returns none unless the bytes are exactly one message.
 pub fn decode(bytes: [u8]) -> Message? {
+  claim every sent: Message {
+    if sent.is_well_formed() and bytes == message_bytes(sent) { result == sent }
+  }
+
   var input = cursor.new(bytes)
   message = read_message(edit input) catch _ { return none }
   if input.is_at_end() { message } else { none }
 }
 
 fn read_message(edit input: Cursor) -> Message {
+  claim every message: Message {
+    if message.is_well_formed() and (old input.rest).starts_with(message_bytes(message)) {
+      succeeds and result == message and old input.rest == message_bytes(message) + input.rest
+    }
+  }
+
   match input.u8() {
     wire.opening_tag => :opening(read_digest(edit input))
     wire.answer_tag => :answer(read_digest(edit input))
-    wire.updates_tag => :updates(read_list(edit input, read_share))
+    wire.updates_tag => :updates(read_shares(edit input))
     else => fail Malformed {}
   }
 }
 
 fn read_digest(edit input: Cursor) -> Digest {
+  claim every digest: Digest {
+    if (old input.rest).starts_with(digest_bytes(digest)) {
+      succeeds and result == digest and old input.rest == digest_bytes(digest) + input.rest
+    }
+  }
+
   is_partial = read_flag(edit input)
-  Digest { entries: read_list(edit input, read_entry), is_partial }
+  Digest { entries: read_entries(edit input), is_partial }
 }
 
 fn read_entry(edit input: Cursor) -> Entry {
+  claim every entry: Entry {
+    if (old input.rest).starts_with(entry_bytes(entry)) {
+      succeeds and result == entry and old input.rest == entry_bytes(entry) + input.rest
+    }
+  }
+
   publisher = read_name(edit input)
   generation = read_number(edit input)
   Entry { publisher, position: Position { generation, version: read_number(edit input) } }
 }
 
 fn read_share(edit input: Cursor) -> Share {
+  claim every share: Share {
+    if share.delta.is_well_formed() and (old input.rest).starts_with(share_bytes(share)) {
+      succeeds and result == share and old input.rest == share_bytes(share) + input.rest
+    }
+  }
+
   publisher = read_name(edit input)
   generation = read_number(edit input)
   after = read_number(edit input)
-  updates = read_list(edit input, read_update)
+  updates = read_updates(edit input)
 
   // An update that came after a later one would be taken for a repeat, and leave a gap.
   var previous = after
@@ -211,23 +249,130 @@ fn read_share(edit input: Cursor) -> Share {
 }
 
 fn read_update(edit input: Cursor) -> Update {
+  claim every update: Update {
+    if (old input.rest).starts_with(update_bytes(update)) {
+      succeeds and result == update and old input.rest == update_bytes(update) + input.rest
+    }
+  }
+
   version = read_number(edit input)
   key = read_text(edit input)
   Update { version, key, value: if read_flag(edit input) { read_text(edit input) } else { none } }
 }
 
-fn read_list<T: Owned, E>(edit input: Cursor, read_item: fn(edit Cursor) -> T fails E) -> List<T> {
-  var items = List<T>()
-  while input.rest.first() != end_of_list { items.push(read_item(edit input)) }
+fn read_entries(edit input: Cursor) -> List<Entry> {
+  claim every entries: List<Entry> {
+    if (old input.rest).starts_with(entries_bytes(entries)) {
+      succeeds and result == entries and old input.rest == entries_bytes(entries) + input.rest
+    }
+  }
+
+  var found = List<Entry>()
+  while input.rest.first() != end_of_list {
+    invariant every entries: List<Entry> {
+      if (old input.rest).starts_with(entries_bytes(entries)) {
+        found.is_prefix_of(entries) and old input.rest == found.flat_map(entry_bytes) + input.rest
+      }
+    }
+
+    prove every entries: List<Entry> {
+      if (old input.rest).starts_with(entries_bytes(entries)) {
+        found.size < entries.size and input.rest.starts_with(entry_bytes(entries[found.size]))
+      }
+    }
+
+    found.push(read_entry(edit input))
+  }
+
   _ = input.u8()
-  items
+  found
 }
 
-fn read_name(edit input: Cursor) -> Name { Name.of(read_text(edit input)) else fail Malformed {} }
+fn read_shares(edit input: Cursor) -> List<Share> {
+  claim every shares: List<Share> {
+    if are_well_formed(shares) and (old input.rest).starts_with(shares_bytes(shares)) {
+      succeeds and result == shares and old input.rest == shares_bytes(shares) + input.rest
+    }
+  }
 
-fn read_text(edit input: Cursor) -> Text { input.length_prefixed().utf8() else fail Malformed {} }
+  var found = List<Share>()
+  while input.rest.first() != end_of_list {
+    invariant every shares: List<Share> {
+      if are_well_formed(shares) and (old input.rest).starts_with(shares_bytes(shares)) {
+        found.is_prefix_of(shares) and old input.rest == found.flat_map(share_bytes) + input.rest
+      }
+    }
 
-fn read_number(edit input: Cursor) -> Int { Int.of(input.varint()) else fail Malformed {} }
+    prove every shares: List<Share> {
+      if are_well_formed(shares) and (old input.rest).starts_with(shares_bytes(shares)) {
+        found.size < shares.size and input.rest.starts_with(share_bytes(shares[found.size]))
+      }
+    }
+
+    found.push(read_share(edit input))
+  }
+
+  _ = input.u8()
+  found
+}
+
+fn read_updates(edit input: Cursor) -> List<Update> {
+  claim every updates: List<Update> {
+    if are_numbered(updates) and (old input.rest).starts_with(updates_bytes(updates)) {
+      succeeds and result == updates and old input.rest == updates_bytes(updates) + input.rest
+    }
+  }
+
+  var found = List<Update>()
+  while input.rest.first() != end_of_list {
+    invariant every updates: List<Update> {
+      if are_numbered(updates) and (old input.rest).starts_with(updates_bytes(updates)) {
+        found.is_prefix_of(updates) and old input.rest == found.flat_map(update_bytes) + input.rest
+      }
+    }
+
+    prove every updates: List<Update> {
+      if are_numbered(updates) and (old input.rest).starts_with(updates_bytes(updates)) {
+        found.size < updates.size and input.rest.starts_with(update_bytes(updates[found.size]))
+      }
+    }
+
+    found.push(read_update(edit input))
+  }
+
+  _ = input.u8()
+  found
+}
+
+fn read_name(edit input: Cursor) -> Name {
+  claim every name: Name {
+    if (old input.rest).starts_with(text_bytes(name)) {
+      succeeds and result == name and old input.rest == text_bytes(name) + input.rest
+    }
+  }
+
+  Name.of(read_text(edit input)) else fail Malformed {}
+}
+
+fn read_text(edit input: Cursor) -> Text {
+  claim every text: Text {
+    if (old input.rest).starts_with(text_bytes(text)) {
+      succeeds and result == text and old input.rest == text_bytes(text) + input.rest
+    }
+  }
+
+  input.length_prefixed().utf8() else fail Malformed {}
+}
+
+fn read_number(edit input: Cursor) -> Int {
+  claim every number: Int {
+    if number >= 0 and (old input.rest).starts_with(leb128.encoding(number)) {
+      succeeds and result == number and old input.rest == leb128.encoding(number) + input.rest
+    }
+  }
+
+  Int.of(input.varint()) else fail Malformed {}
+}
 
 fn read_flag(edit input: Cursor) -> Bool {
   match input.u8() {
