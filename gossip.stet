@@ -28,7 +28,7 @@ pub type Node {
   view: View,
   rng: Rng,
 }
-  claim every method { @budget == old @budget }
+  claim every method { @budget == old @budget and @view.owner == old @view.owner }
 
 pub data Received {
   replies: List<List<u8>>,  // Send each of these back to the peer, as a message of its own.
@@ -68,7 +68,10 @@ Refusal is Shown {
 // this name, so use a saved counter or the time.
 pub fn Node.new(name: Name, generation: Generation, budget: Size = default_budget) -> Node
     fails TooLarge {
-  claim if succeeds { result.budget == budget }
+  claim fails == (wire.budget_for_name(name) > budget)
+  claim if succeeds {
+    result.budget == budget and result.name() == name and result.view == View.new(name, generation)
+  }
 
   needed_budget = wire.budget_for_name(name)
   if needed_budget > budget { fail TooLarge { needed_budget } }
@@ -84,13 +87,20 @@ pub fn Node.name(self) -> Str { @view.owner }
 // Publishes a fact about this node. One that might not fit in a message is refused, since it would
 // hold back every later update.
 pub fn Node.set(edit self, key: Str, value: Str) fails TooLarge {
+  claim fails == (wire.budget_for_fact(@name(), key, value) > @budget)
+  claim if succeeds { @has_published(old self, key, value) } else { identical(self, old self) }
+
   needed_budget = wire.budget_for_fact(@view.owner, key, value)
   if needed_budget > @budget { fail TooLarge { needed_budget } }
   @view.publish(key, value)
 }
 
 // Withdraws a fact about this node, if there is one.
-pub fn Node.delete(edit self, key: Str) { @view.publish(key, none) }
+pub fn Node.delete(edit self, key: Str) {
+  claim @has_published(old self, key, none)
+
+  @view.publish(key, none)
+}
 
 pub fn Node.get(self, publisher: Str, key: Str) -> Str? {
   (try @view.replicas.get(publisher)).get(key)
@@ -98,6 +108,11 @@ pub fn Node.get(self, publisher: Str, key: Str) -> Str? {
 
 // Returns a copy of a publisher's facts, or none if this node hasn't heard of it.
 pub fn Node.facts(self, publisher: Str) -> Map<Text, Text>? {
+  claim (result is none) == (@position(publisher) is none)
+  claim if result is some(facts) {
+    every key: Text { facts.get(key) == @get(publisher, key) }
+  }
+
   @view.replicas.get(publisher)?.facts()
 }
 
@@ -162,4 +177,21 @@ fn Node.digest(edit self) -> Digest { summary.summarize(@view, @budget, edit @rn
 fn Node.updates_for(edit self, peer: Digest) -> List<List<u8>> {
   shares = selection.select(@view, peer, @budget, edit @rng)
   if shares.is_empty() { [] } else { [wire.encode(:updates(shares))] }
+}
+
+// The claims are written in these terms.
+
+// This is `before` with one of its own facts set or deleted, and nothing else changed. A change
+// takes the next version, which is how peers come to ask for it.
+spec fn Node.has_published(self, before: Node, key: Str, value: Str?) -> Bool {
+  (own, own_before) = (@view.own(), before.view.own())
+  @get(@name(), key) == value
+    and (every other: Text {
+      other == key or @get(@name(), other) == before.get(@name(), other)
+    })
+    and own.generation == own_before.generation
+    and own.version() == own_before.version() + (if own_before.get(key) == value { 0 } else { 1 })
+    and every name: Name {
+      name == @name() or @view.replicas.get(name) == before.view.replicas.get(name)
+    }
 }

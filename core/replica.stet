@@ -47,11 +47,15 @@ pub fn Replica.get(self, key: Str) -> Str? {
     if update.key == key { result == update.value }
   }
 
+  claim result is none or any update in @updates { update.key == key }
+
   update = try @updates.first_where(update => update.key == key)
   try update.value
 }
 
 pub fn Replica.facts(self) -> Map<Text, Text> {
+  claim every key: Text { result.get(key) == @get(key) }
+
   var facts = Map<Text, Text>()
   for update in @updates {
     if update.value is some(value) { facts[update.key] = value }
@@ -64,6 +68,13 @@ pub fn Replica.facts(self) -> Map<Text, Text> {
 pub fn Replica.publish(edit self, key: Str, value: Str?) {
   claim @generation == old @generation
   claim @is_no_older_than(old self)
+  claim @get(key) == value
+  claim every other: Text { other == key or @get(other) == (old self).get(other) }
+  claim if (old self).get(key) == value {
+    self == old self
+  } else {
+    @version() == (old self).version() + 1
+  }
 
   if @get(key) != value { @record(Update { version: @version() + 1, key, value }) }
 }
@@ -125,6 +136,10 @@ fn Replica.record(edit self, take update: Update) {
   require update.version > @version()
   claim @generation == old @generation and @version() == old update.version
   claim @updates.has(old update)
+  claim every key: Text {
+    @get(key) == if key == old update.key { old update.value } else { (old self).get(key) }
+  }
+
   claim every held in old @updates { held.key == old update.key or @updates.has(held) }
   claim every held in @updates {
     held == old update or (held.key != old update.key and (old @updates).has(held))

@@ -22,6 +22,12 @@ pub fn View.own(self) -> read Replica { @replicas[@owner] }
 
 pub fn View.publish(edit self, key: Str, value: Str?) {
   claim @owner == old @owner and @own().is_no_older_than((old self).own())
+  claim @own().generation == (old self).own().generation
+  claim @own().get(key) == value
+  claim every other: Text {
+    other == key or @own().get(other) == (old self).own().get(other)
+  }
+
   claim every name: Name {
     name == @owner or @replicas.get(name) == (old @replicas).get(name)
   }
