@@ -169,17 +169,20 @@ pub spec fn last_version(updates: [Update]) -> Int {
   if updates.size == 0 { 0 } else { updates[updates.size - 1].version }
 }
 
-// It's in a later generation, or else all that it has gained is newer than all that it had.
+// It's in a later generation. Or else all that it has gained is newer than all that it had, and all
+// that it has lost was overwritten.
 pub spec fn Replica.is_no_older_than(self, before: Replica) -> Bool {
   if @generation != before.generation { return @generation > before.generation }
-  @version() >= before.version() and every update in @updates {
-    before.updates.has(update) or update.version > before.version()
-  }
+  @version() >= before.version()
+    and (every update in @updates {
+      before.updates.has(update) or update.version > before.version()
+    })
+    and every update in before.updates { @has_reached(update) }
 }
 
 // The rule against gaps. `source` is the publisher's own replica, so its updates are the ones that
-// are still current. This has each of those up to its version, and nothing from ahead of the
-// source.
+// are still current. This has each of those up to its version, and nothing else but updates
+// that the source has overwritten.
 pub spec fn Replica.follows(self, source: Replica) -> Bool {
   if @generation != source.generation { return @generation < source.generation }
   is_gapless(@updates, 0, source)
@@ -197,10 +200,11 @@ pub spec fn is_gapless(updates: [Update], after: Int, source: Replica) -> Bool {
   }
 }
 
-// Whether the update is no later than what this holds, both in all and for its key.
+// Whether this holds the update, or a later one of the same key.
 pub spec fn Replica.has_reached(self, update: Update) -> Bool {
-  update.version <= @version()
-    and every held in @updates { held.key != update.key or update.version <= held.version }
+  any held in @updates {
+    held == update or (held.key == update.key and held.version > update.version)
+  }
 }
 
 // The versions rise, starting from `after`.
