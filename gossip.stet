@@ -6,10 +6,10 @@ pub module
 import fnv
 import random { Rng }
 import ./core/digest { Digest }
-import ./core/replica
+import ./core/replica { Replica }
 import ./core/selection
 import ./core/summary
-import ./core/view { View }
+import ./core/view { View, all_follow }
 import ./core/wire
 
 pub type Name = view.Name
@@ -25,7 +25,7 @@ pub const default_budget = 1200
 // One run of one member of a cluster.
 pub type Node {
   pub readonly budget: Size,  // The most bytes in any message that this node makes.
-  view: View,
+  internal readonly view: View,
   rng: Rng,
 }
   claim every method { @budget == old @budget and @view.owner == old @view.owner }
@@ -127,6 +127,10 @@ pub fn Node.publishers(self) -> List<Name> { @view.replicas.keys().sorted() }
 // Returns a message to send to any peer. The replies that follow carry updates in both directions.
 pub fn Node.start_exchange(edit self) -> List<u8> {
   claim result.size <= @budget
+  claim identical(@view, old @view)
+  claim any digest: Digest {
+    wire.spells(result, :opening(digest)) and digest.describes(@view)
+  }
 
   wire.encode(:opening(@digest()))
 }
@@ -140,6 +144,19 @@ pub fn Node.receive(edit self, bytes: [u8]) -> Received fails Refusal {
   claim @view.is_no_older_than(old @view)
   claim @view.own() == (old @view).own()
   claim if fails { identical(self, old self) }
+
+  // Replies say only what's in the view, and a message that leaves no gap makes none.
+  claim if succeeds {
+    every reply in result.replies { is_cut_from(reply, @view) }
+  }
+
+  claim every name: Name {
+    every source: Replica {
+      if (old @view).follows(name, source) and follows(bytes, name, source) {
+        @view.follows(name, source)
+      }
+    }
+  }
 
   message = wire.decode(bytes) else fail :malformed
   if @refusal(message) is some(reason) { fail reason }
@@ -194,4 +211,26 @@ spec fn Node.has_published(self, before: Node, key: Str, value: Str?) -> Bool {
     and every name: Name {
       name == @name() or @view.replicas.get(name) == before.view.replicas.get(name)
     }
+}
+
+// The bytes are a message that says only what's in the view, and skips none of its updates.
+internal spec fn is_cut_from(bytes: [u8], sender: View) -> Bool {
+  any message: wire.Message {
+    wire.spells(bytes, message) and match message {
+      :opening(digest) | :answer(digest) => digest.describes(sender)
+      :updates(shares) => every share in shares { share.is_cut_from(sender) }
+    }
+  }
+}
+
+// The rule against gaps, for a message on its way. A digest isn't ahead of the source.
+internal spec fn follows(bytes: [u8], name: Name, source: Replica) -> Bool {
+  any message: wire.Message {
+    wire.spells(bytes, message) and match message {
+      :opening(digest) | :answer(digest) => every entry in digest.entries {
+        entry.publisher != name or entry.position <= source.position()
+      }
+      :updates(shares) => all_follow(shares, name, source)
+    }
+  }
 }

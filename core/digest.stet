@@ -1,6 +1,6 @@
 // A digest says how far a node has got with each publisher.
 import ./replica { Position }
-import ./view { Name }
+import ./view { Name, View }
 
 pub data Entry { publisher: Name, position: Position }
 
@@ -15,4 +15,11 @@ pub fn Digest.covers(self, publisher: Name) -> Bool {
   first = @entries.first()?.publisher else return false
   last = @entries[@entries.size - 1].publisher
   if first <= last { first <= publisher <= last } else { publisher >= first or publisher <= last }
+}
+
+// Each entry says just how far the view has got.
+pub spec fn Digest.describes(self, view: View) -> Bool {
+  every entry in @entries {
+    view.replicas.get(entry.publisher) is some(held) and entry.position == held.position()
+  }
 }

@@ -56,6 +56,11 @@ spec fn flag_bytes(flag: Bool) -> List<u8> {
   if flag { [1] } else { [0] }
 }
 
+// The bytes are just what `encode` writes for the message, and so `decode` returns it.
+pub spec fn spells(bytes: [u8], message: Message) -> Bool {
+  message.is_well_formed() and bytes == message_bytes(message)
+}
+
 // The reader refuses any other message.
 pub spec fn Message.is_well_formed(self) -> Bool {
   if self is :updates(shares) { are_well_formed(shares) } else { true }

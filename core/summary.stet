@@ -9,12 +9,7 @@ import ./wire
 // some name.
 pub fn summarize(view: View, budget: Int, edit rng: Rng) -> Digest {
   require budget >= wire.empty_digest_size
-  claim every entry in result.entries {
-    view.replicas.get(entry.publisher) is some(held)
-      and entry.position.generation == held.generation
-      and entry.position.version == held.version()
-  }
-
+  claim result.describes(view)
   claim wire.digest_size(result) <= budget
 
   names = view.replicas.keys().sorted()

@@ -180,7 +180,7 @@ type Malformed {}
 // Returns none unless the bytes are exactly one message.
 pub fn decode(bytes: [u8]) -> Message? {
   claim every sent: Message {
-    if sent.is_well_formed() and bytes == message_bytes(sent) { result == sent }
+    if spells(bytes, sent) { result == sent }
   }
 
   var input = cursor.new(bytes)
