@@ -9,7 +9,8 @@ import ./core/digest { Digest }
 import ./core/replica { Replica }
 import ./core/selection
 import ./core/summary
-import ./core/view { View, all_follow }
+import ./core/traffic
+import ./core/view { View }
 import ./core/wire
 
 pub type Name = view.Name
@@ -147,12 +148,12 @@ pub fn Node.receive(edit self, bytes: [u8]) -> Received fails Refusal {
 
   // Replies say only what's in the view, and a message that leaves no gap makes none.
   claim if succeeds {
-    every reply in result.replies { is_cut_from(reply, @view) }
+    every reply in result.replies { traffic.is_cut_from(reply, @view) }
   }
 
   claim every name: Name {
     every source: Replica {
-      if (old @view).follows(name, source) and follows(bytes, name, source) {
+      if (old @view).follows(name, source) and traffic.follows(bytes, name, source) {
         @view.follows(name, source)
       }
     }
@@ -207,30 +208,9 @@ spec fn Node.has_published(self, before: Node, key: Str, value: Str?) -> Bool {
       other == key or @get(@name(), other) == before.get(@name(), other)
     })
     and own.generation == own_before.generation
+    and own.is_no_older_than(own_before)
     and own.version() == own_before.version() + (if own_before.get(key) == value { 0 } else { 1 })
     and every name: Name {
       name == @name() or @view.replicas.get(name) == before.view.replicas.get(name)
     }
-}
-
-// The bytes are a message that says only what's in the view, and skips none of its updates.
-internal spec fn is_cut_from(bytes: [u8], sender: View) -> Bool {
-  any message: wire.Message {
-    wire.spells(bytes, message) and match message {
-      :opening(digest) | :answer(digest) => digest.describes(sender)
-      :updates(shares) => every share in shares { share.is_cut_from(sender) }
-    }
-  }
-}
-
-// The rule against gaps, for a message on its way. A digest isn't ahead of the source.
-internal spec fn follows(bytes: [u8], name: Name, source: Replica) -> Bool {
-  any message: wire.Message {
-    wire.spells(bytes, message) and match message {
-      :opening(digest) | :answer(digest) => every entry in digest.entries {
-        entry.publisher != name or entry.position <= source.position()
-      }
-      :updates(shares) => all_follow(shares, name, source)
-    }
-  }
 }

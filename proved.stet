@@ -1,74 +1,96 @@
-// The proof that a digest never hides a gap, by induction over all that can happen in a cluster.
-// Every view, and every message that was ever sent, `follows` each publisher's own replica. That's
-// so at the start, and stays so when a node sends, receives, publishes or restarts. The step for
-// receiving is a claim on `View.apply`, and the others are here.
-import random { Rng }
-import ./core/digest { Digest }
-import ./core/replica { Generation, Replica }
-import ./core/selection
-import ./core/summary
-import ./core/view { Name, Share, View, all_follow }
+// The proof that a digest never hides a gap, for a whole cluster of real nodes. `Cluster` has a
+// method for each thing that can happen, and each has to keep the type's claims, so they hold after
+// any series of them.
+import ./gossip { Generation, Name, Node }
+import ./core/replica { Replica }
+import ./core/traffic { follows, is_cut_from }
+import ./core/wire
 
-pub proof fn a_publisher_follows_itself(publisher: View) {
-  claim publisher.follows(publisher.owner, publisher.own())
+// No message ever leaves `sent`, and any of them can be delivered to anyone at any time. That
+// covers a network that loses, repeats, delays and misdelivers them.
+pub type Cluster { nodes: Map<Name, Node> = Map(), sent: List<List<u8>> = [] }
+  claim every name, node in @nodes { node.name() == name }
+
+  // Every view, and every message that was ever sent, follows each publisher's own replica.
+  claim every name: Name {
+    every _, reader in @nodes { reader.view.follows(name, source_of(@nodes, name)) }
+  }
+
+  claim every name: Name {
+    every bytes in @sent { follows(bytes, name, source_of(@nodes, name)) }
+  }
+
+// A publisher's own replica. One that hasn't started has published nothing.
+spec fn source_of(nodes: Map<Name, Node>, name: Name) -> Replica {
+  if nodes.get(name) is some(node) { node.view.own() } else { Replica.new(0) }
 }
 
-pub proof fn a_new_node_follows_the_others(
-  owner: Name,
-  generation: Generation,
-  name: Name,
-  source: Replica,
-) {
-  require name != owner
-  claim View.new(owner, generation).follows(name, source)
+pub fn Cluster.new() -> Cluster { Cluster {} }
+
+// Starts or restarts a node. The proof assumes that its generation rises.
+pub fn Cluster.start(edit self, name: Name, generation: Generation, budget: Size) {
+  require not @nodes.has(name) or generation > @nodes[name].view.own().generation
+
+  @nodes[name] = Node.new(name, generation, budget)
 }
 
-// This holds whatever digest the peer sent, and whatever the budget cuts off.
-pub fn sending_leaves_no_gap(
-  sender: View,
-  peer: Digest,
-  budget: Int,
-  edit rng: Rng,
-  name: Name,
-  source: Replica,
-) -> List<Share> {
-  claim if sender.follows(name, source) { all_follow(result, name, source) }
+pub fn Cluster.set(edit self, name: Name, key: Str, value: Str) {
+  require @nodes.has(name)
 
-  selection.select(sender, peer, budget, edit rng)
+  @nodes[name].set(key, value)
 }
 
-// `View.publish` claims what this requires, and a higher generation meets it too.
-pub proof fn publishing_or_restarting_leaves_no_gap(
-  name: Name,
-  before: Replica,
-  after: Replica,
-  reader: View,
-  in_flight: [Share],
-) {
-  require after.is_no_older_than(before)
-  claim if reader.follows(name, before) { reader.follows(name, after) }
-  claim if all_follow(in_flight, name, before) { all_follow(in_flight, name, after) }
+pub fn Cluster.delete(edit self, name: Name, key: Str) {
+  require @nodes.has(name)
+
+  @nodes[name].delete(key)
 }
 
-// The conclusion: the reader shows each current value or deletion, up to the version in its digest.
-pub fn a_digest_hides_no_gap(
-  reader: View,
-  budget: Int,
-  edit rng: Rng,
-  name: Name,
-  source: Replica,
-) -> Digest {
-  claim if reader.follows(name, source) {
-    every entry in result.entries {
-      if entry.publisher == name and entry.position.generation == source.generation {
-        every current in source.updates {
-          if current.version <= entry.position.version {
-            reader.replicas.get(name) is some(held) and held.get(current.key) == current.value
-          }
-        }
+pub fn Cluster.start_exchange(edit self, name: Name) {
+  require @nodes.has(name)
+  claim every bytes in @sent[(old @sent).size..] { @hides_no_gap(@nodes[name], bytes) }
+
+  @sent.push(@nodes[name].start_exchange())
+  proof a_digest_hides_no_gap(self, name, @sent[@sent.size - 1])
+}
+
+pub fn Cluster.deliver(edit self, index: Size, name: Name) {
+  require index < @sent.size and @nodes.has(name)
+  claim every bytes in @sent[(old @sent).size..] { @hides_no_gap(@nodes[name], bytes) }
+
+  replies = @nodes[name].receive(@sent[index]).replies
+  @sent.extend(replies)
+  prove every bytes in replies { @hides_no_gap(@nodes[name], bytes) } by {
+    a_digest_hides_no_gap(self, name, bytes)
+  }
+}
+
+// If the bytes are a digest, its sender shows each value or deletion that's still current, up to
+// the version that it gives for that publisher.
+spec fn Cluster.hides_no_gap(self, sender: Node, bytes: [u8]) -> Bool {
+  some(:opening(digest) | :answer(digest)) = wire.decode(bytes) else return true
+  every entry in digest.entries {
+    source = source_of(@nodes, entry.publisher)
+    every current in source.updates {
+      if entry.position.generation == source.generation
+          and current.version <= entry.position.version {
+        sender.get(entry.publisher, current.key) == current.value
       }
     }
   }
+}
 
-  summary.summarize(reader, budget, edit rng)
+// A node that has reached a publisher's own position has exactly its facts: none is missing, stale
+// or made up.
+pub proof fn the_same_position_means_the_same_facts(cluster: Cluster, reader: Name, name: Name) {
+  require cluster.nodes.has(reader) and cluster.nodes.has(name)
+  require cluster.nodes[reader].position(name) == cluster.nodes[name].position(name)
+  claim every key: Text {
+    cluster.nodes[reader].get(name, key) == cluster.nodes[name].get(name, key)
+  }
+}
+
+proof fn a_digest_hides_no_gap(cluster: Cluster, name: Name, bytes: [u8]) {
+  require cluster.nodes.has(name) and is_cut_from(bytes, cluster.nodes[name].view)
+  claim cluster.hides_no_gap(cluster.nodes[name], bytes)
 }

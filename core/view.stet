@@ -91,3 +91,16 @@ pub spec fn all_follow(shares: [Share], name: Name, source: Replica) -> Bool {
 pub spec fn Share.is_cut_from(self, sender: View) -> Bool {
   sender.replicas.get(@publisher) is some(held) and @delta.is_cut_from(held)
 }
+
+proof fn publishing_or_restarting_leaves_no_gap(
+  reader: View,
+  name: Name,
+  before: Replica,
+  after: Replica,
+) {
+  about reader.follows(name, after), after.is_no_older_than(before)
+
+  require after.is_no_older_than(before) and reader.follows(name, before)
+
+  claim reader.follows(name, after)
+}

@@ -1,0 +1,47 @@
+// What the claims say of a message's bytes.
+import ./replica { Replica }
+import ./view { Name, View, all_follow }
+import ./wire
+
+// The bytes are a message that says only what's in the view, and skips none of its updates.
+pub spec fn is_cut_from(bytes: [u8], sender: View) -> Bool {
+  any message: wire.Message {
+    wire.spells(bytes, message) and match message {
+      :opening(digest) | :answer(digest) => digest.describes(sender)
+      :updates(shares) => every share in shares { share.is_cut_from(sender) }
+    }
+  }
+}
+
+// The rule against gaps, for a message on its way. A digest isn't ahead of the source.
+pub spec fn follows(bytes: [u8], name: Name, source: Replica) -> Bool {
+  any message: wire.Message {
+    wire.spells(bytes, message) and match message {
+      :opening(digest) | :answer(digest) => every entry in digest.entries {
+        entry.publisher != name or entry.position <= source.position()
+      }
+      :updates(shares) => all_follow(shares, name, source)
+    }
+  }
+}
+
+proof fn sending_leaves_no_gap(bytes: [u8], sender: View, name: Name, source: Replica) {
+  about is_cut_from(bytes, sender), follows(bytes, name, source)
+
+  require is_cut_from(bytes, sender) and sender.follows(name, source)
+
+  claim follows(bytes, name, source)
+}
+
+proof fn publishing_or_restarting_leaves_no_gap(
+  bytes: [u8],
+  name: Name,
+  before: Replica,
+  after: Replica,
+) {
+  about follows(bytes, name, after), after.is_no_older_than(before)
+
+  require after.is_no_older_than(before) and follows(bytes, name, before)
+
+  claim follows(bytes, name, after)
+}
