@@ -17,9 +17,22 @@ pub fn Digest.covers(self, publisher: Name) -> Bool {
   if first <= last { first <= publisher <= last } else { publisher >= first or publisher <= last }
 }
 
+pub fn Digest.positions(self) -> Map<Name, Position> {
+  claim every name: Name { result.get(name) == @position(name) }
+
+  var positions = Map<Name, Position>()
+  for entry in @entries { positions[entry.publisher] = entry.position }
+  positions
+}
+
 // Each entry says just how far the view has got.
 pub spec fn Digest.describes(self, view: View) -> Bool {
   every entry in @entries {
     view.replicas.get(entry.publisher) is some(held) and entry.position == held.position()
   }
+}
+
+// Where the digest says that its sender is with a publisher.
+pub spec fn Digest.position(self, publisher: Name) -> Position? {
+  @entries.last_where(entry => entry.publisher == publisher)?.position
 }

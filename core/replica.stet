@@ -151,6 +151,7 @@ fn Replica.record(edit self, take update: Update) {
 
 pub fn Replica.updates_after(self, version: Version) -> [Update] {
   claim is_ascending(result)
+  claim result.size == @updates.count(update => update.version > version)
   claim every update in result { update.version > version and @updates.has(update) }
   claim every update in @updates { update.version <= version or result.has(update) }
 
@@ -220,4 +221,18 @@ pub spec fn Delta.is_cut_from(self, held: Replica) -> Bool {
     and every update in held.updates {
       if @after < update.version <= last_version(@updates) { @updates.has(update) }
     }
+}
+
+// Whether a peer at this position lacks something that this holds. With none, it lacks everything.
+pub spec fn Replica.is_ahead_of(self, peer: Position?) -> Bool {
+  if peer is some(position) { position < @position() } else { true }
+}
+
+// Whether this starts just where a peer at this position has got to, and takes it further.
+pub spec fn Delta.advances(self, peer: Position?) -> Bool {
+  if peer is some(position) and position.generation >= @generation {
+    position.generation == @generation and @after == position.version and @updates.size > 0
+  } else {
+    @after == 0
+  }
 }

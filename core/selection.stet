@@ -2,7 +2,7 @@
 // goes first, and `fill` takes what fits.
 import random { Rng }
 import ./digest { Digest }
-import ./replica { Delta, Position, Replica, Update, Version }
+import ./replica { Delta, Position, Replica, Update, Version, last_version }
 import ./view { Name, Share, View }
 import ./wire
 
@@ -23,13 +23,37 @@ pub fn select(view: View, digest: Digest, budget: Int, edit rng: Rng) -> List<Sh
   claim every share in result { share.is_cut_from(view) }
   claim wire.updates_size(result) <= budget
 
+  // Each share is of use to the peer.
+  claim every share in result {
+    digest.covers(share.publisher) and share.delta.advances(digest.position(share.publisher))
+  }
+
+  // Nothing that the peer could take next is left out, unless there's no room for it.
+  claim every name, held in view.replicas {
+    if digest.covers(name) and held.is_ahead_of(digest.position(name)) {
+      is_served(
+        result,
+        held,
+        lag_of(name, held, digest.position(name)),
+        budget - wire.updates_size(result),
+      )
+    }
+  }
+
   var lags = find_lags(view, digest)
   rank(edit lags, edit rng)
   fill(view, lags, budget - wire.empty_updates_size)
 }
 
 fn find_lags(view: View, digest: Digest) -> List<Lag> {
-  positions = Map.of(digest.entries, entry => (entry.publisher, entry.position))
+  claim every lag in result { lag.is_between(view, digest) }
+  claim every name, held in view.replicas {
+    if digest.covers(name) and held.is_ahead_of(digest.position(name)) {
+      result.has(lag_of(name, held, digest.position(name)))
+    }
+  }
+
+  positions = digest.positions()
   view.replicas.filter_map((publisher, held) => {
     if digest.covers(publisher) {
       find_lag(publisher, held, positions.get(publisher))
@@ -40,6 +64,8 @@ fn find_lags(view: View, digest: Digest) -> List<Lag> {
 }
 
 fn find_lag(publisher: Name, held: Replica, peer: Position?) -> Lag? {
+  claim result == if held.is_ahead_of(peer) { lag_of(publisher, held, peer) } else { none }
+
   if peer is some(position) {
     if position >= held.position() { return none }
     if position.generation == held.generation {
@@ -54,6 +80,8 @@ fn find_lag(publisher: Name, held: Replica, peer: Position?) -> Lag? {
 // Puts those furthest behind first. Ties go by chance, so that a node's peers don't all send it the
 // same updates.
 fn rank(edit lags: List<Lag>, edit rng: Rng) {
+  claim is_permutation(lags, old lags)
+
   rng.shuffle(edit lags)
 
   // Without the lottery, a publisher that's always busy could shut a quiet one out for good.
@@ -66,10 +94,21 @@ fn fill(view: View, lags: [Lag], room: Int) -> List<Share> {
   require room >= 0
   claim every share in result { share.is_cut_from(view) }
   claim result.sum(wire.share_size) <= room
+  claim every share in result {
+    any lag in lags { share_answers(share, lag) }
+  }
+
+  claim every lag in lags {
+    view.replicas.get(lag.publisher) is some(held)
+      and is_served(result, held, lag, room - result.sum(wire.share_size))
+  }
 
   var shares = List<Share>(), left = room
-  for lag in lags {
+  for index, lag in lags {
     invariant 0 <= left == room - shares.sum(wire.share_size)
+    invariant every done in lags[..index] {
+      view.replicas.get(done.publisher) is some(held) and is_served(shares, held, done, left)
+    }
 
     if fit_share(view.replicas[lag.publisher], lag, edit left) is some(share) { shares.push(share) }
   }
@@ -81,7 +120,11 @@ fn fill(view: View, lags: [Lag], room: Int) -> List<Share> {
 fn fit_share(held: Replica, lag: Lag, edit room: Int) -> Share? {
   require room >= 0
   claim if result is some(share) {
-    share.publisher == lag.publisher and share.delta.is_cut_from(held)
+    share_answers(share, lag)
+      and share.delta.is_cut_from(held)
+      and not next_fits(held, max(lag.after, last_version(share.delta.updates)), room)
+  } else {
+    not could_start(held, lag, room)
   }
 
   claim 0 <= room == old room - if result is some(share) { wire.share_size(share) } else { 0 }
@@ -101,6 +144,7 @@ fn fit_share(held: Replica, lag: Lag, edit room: Int) -> Share? {
 fn fit_updates(updates: [Update], edit room: Int) -> [Update] {
   require room >= 0
   claim result.is_prefix_of(updates)
+  claim result.size == updates.size or wire.update_size(updates[result.size]) > room
   claim 0 <= room == old room - result.sum(wire.update_size)
 
   for index, update in updates {
@@ -110,4 +154,55 @@ fn fit_updates(updates: [Update], edit room: Int) -> [Update] {
   }
 
   updates
+}
+
+// The claims are written in these terms.
+
+spec fn lag_of(publisher: Name, held: Replica, peer: Position?) -> Lag {
+  after = if peer is some(position) and position.generation == held.generation {
+    position.version
+  } else {
+    0
+  }
+
+  Lag {
+    publisher,
+    after,
+    missing_updates: held.updates.count(update => update.version > after),
+    lacks_generation: peer?.generation != held.generation,
+  }
+}
+
+spec fn Lag.is_between(self, view: View, digest: Digest) -> Bool {
+  peer = digest.position(@publisher)
+  digest.covers(@publisher)
+    and view.replicas.get(@publisher) is some(held)
+    and held.is_ahead_of(peer)
+    and self == lag_of(@publisher, held, peer)
+}
+
+spec fn share_answers(share: Share, lag: Lag) -> Bool {
+  share.publisher == lag.publisher
+    and share.delta.after == lag.after
+    and (share.delta.updates.size > 0 or lag.lacks_generation)
+}
+
+// With `room` left over, no more of this publisher could have gone in the message.
+spec fn is_served(shares: [Share], held: Replica, lag: Lag, room: Int) -> Bool {
+  not could_start(held, lag, room) or any share in shares {
+    share.publisher == lag.publisher
+      and not next_fits(held, max(lag.after, last_version(share.delta.updates)), room)
+  }
+}
+
+// Whether there's room for the smallest share that would be news to the peer.
+spec fn could_start(held: Replica, lag: Lag, room: Int) -> Bool {
+  left = room - wire.empty_share_size(lag.publisher, held.generation, lag.after)
+  if lag.lacks_generation { left >= 0 } else { next_fits(held, lag.after, left) }
+}
+
+// Whether an update is held past this version, and there's room for the first.
+spec fn next_fits(held: Replica, version: Int, room: Int) -> Bool {
+  held.updates.first_where(update => update.version > version) is some(next)
+    and wire.update_size(next) <= room
 }
