@@ -40,6 +40,9 @@ pub fn select(view: View, digest: Digest, budget: Int, edit rng: Rng) -> List<Sh
     }
   }
 
+  // After the first, which may have won the lottery, those furthest behind come first.
+  claim are_ranked(result, view)
+
   var lags = find_lags(view, digest)
   rank(edit lags, edit rng)
   fill(view, lags, budget - wire.empty_updates_size)
@@ -81,6 +84,7 @@ fn find_lag(publisher: Name, held: Replica, peer: Position?) -> Lag? {
 // same updates.
 fn rank(edit lags: List<Lag>, edit rng: Rng) {
   claim is_permutation(lags, old lags)
+  claim is_ranked(lags)
 
   rng.shuffle(edit lags)
 
@@ -92,8 +96,10 @@ fn rank(edit lags: List<Lag>, edit rng: Rng) {
 // Gives each publisher in turn all the room that it can use, and passes on what's left.
 fn fill(view: View, lags: [Lag], room: Int) -> List<Share> {
   require room >= 0
+  proved require is_ranked(lags) and every lag in lags { lag.is_counted(view) }
   claim every share in result { share.is_cut_from(view) }
   claim result.sum(wire.share_size) <= room
+  claim are_ranked(result, view)
   claim every share in result {
     any lag in lags { share_answers(share, lag) }
   }
@@ -108,6 +114,11 @@ fn fill(view: View, lags: [Lag], room: Int) -> List<Share> {
     invariant 0 <= left == room - shares.sum(wire.share_size)
     invariant every done in lags[..index] {
       view.replicas.get(done.publisher) is some(held) and is_served(shares, held, done, left)
+    }
+
+    invariant shares.size <= index and are_ranked(shares, view)
+    invariant every i in 1..shares.size {
+      every later in lags[index..] { share_backlog(view, shares[i]) >= later.missing_updates }
     }
 
     if fit_share(view.replicas[lag.publisher], lag, edit left) is some(share) { shares.push(share) }
@@ -205,4 +216,32 @@ spec fn could_start(held: Replica, lag: Lag, room: Int) -> Bool {
 spec fn next_fits(held: Replica, version: Int, room: Int) -> Bool {
   held.updates.first_where(update => update.version > version) is some(next)
     and wire.update_size(next) <= room
+}
+
+// How many updates the view holds of a publisher, past this version.
+spec fn backlog(view: View, publisher: Name, after: Int) -> Int {
+  held = view.replicas.get(publisher) else return 0
+  held.updates.count(update => update.version > after)
+}
+
+spec fn share_backlog(view: View, share: Share) -> Int {
+  backlog(view, share.publisher, share.delta.after)
+}
+
+spec fn Lag.is_counted(self, view: View) -> Bool {
+  @missing_updates == backlog(view, @publisher, @after)
+}
+
+spec fn is_ranked(lags: [Lag]) -> Bool {
+  every i in 1..lags.size {
+    every j in 1..i { lags[j].missing_updates >= lags[i].missing_updates }
+  }
+}
+
+spec fn are_ranked(shares: [Share], view: View) -> Bool {
+  every i in 1..shares.size {
+    every j in 1..i {
+      share_backlog(view, shares[j]) >= share_backlog(view, shares[i])
+    }
+  }
 }
