@@ -29,6 +29,10 @@ pub type Node {
   internal readonly view: View,
   rng: Rng,
 }
+  // Its digests can list every name that it knows, and its messages can carry each of its own
+  // updates.
+  claim every name, _ in @view.replicas { wire.budget_for_name(name) <= @budget }
+  claim every update in @view.own().updates { wire.can_send(@budget, @view.owner, update) }
   claim every method { @budget == old @budget and @view.owner == old @view.owner }
 
 pub data Received {
@@ -145,6 +149,25 @@ pub fn Node.receive(edit self, bytes: [u8]) -> Received fails Refusal {
   claim @view.is_no_older_than(old @view)
   claim @view.own() == (old @view).own()
   claim if fails { identical(self, old self) }
+
+  // A message is refused for just these reasons.
+  claim (fails :malformed) == (wire.decode(bytes) is none)
+  claim if wire.decode(bytes) is some(:updates(shares)) {
+    if shares.all(share => wire.budget_for_name(share.publisher) <= @budget) {
+      succeeds
+    } else {
+      fails :name_too_long(_)
+    }
+  }
+
+  claim if wire.decode(bytes) is some(:opening(peer) | :answer(peer)) {
+    succeeds
+      or (fails :superseded(generation) and any entry in peer.entries {
+        entry.publisher == @name()
+          and entry.position > @view.own().position()
+          and entry.position.generation == generation
+      })
+  }
 
   // Replies say only what's in the view, and a message that leaves no gap makes none.
   claim if succeeds {

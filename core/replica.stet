@@ -69,6 +69,10 @@ pub fn Replica.publish(edit self, key: Str, value: Str?) {
   claim @generation == old @generation
   claim @is_no_older_than(old self)
   claim @get(key) == value
+  claim every update in @updates {
+    (old @updates).has(update) or (update.key == key and update.value == value)
+  }
+
   claim every other: Text { other == key or @get(other) == (old self).get(other) }
   claim if (old self).get(key) == value {
     self == old self

@@ -39,6 +39,9 @@ pub fn View.publish(edit self, key: Str, value: Str?) {
 pub fn View.apply(edit self, shares: [Share]) -> List<Change> {
   claim @owner == old @owner and @own() == (old self).own()
   claim @is_no_older_than(old self)
+  claim every name, _ in @replicas {
+    (old @replicas).has(name) or any share in shares { share.publisher == name }
+  }
 
   claim every name: Name {
     every source: Replica {

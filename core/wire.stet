@@ -44,6 +44,13 @@ pub fn budget_for_fact(publisher: Name, key: Str, value: Str) -> Int {
   empty_updates_size + header_size + update_size(Update { version: largest, key, value })
 }
 
+// Whether a message with this budget has room for the update, however large its numbers are.
+pub spec fn can_send(budget: Int, publisher: Name, update: Update) -> Bool {
+  largest = Int.max_value()
+  header_size = empty_share_size(publisher, generation: largest, after: largest)
+  empty_updates_size + header_size + update_size(Update { ..update, version: largest }) <= budget
+}
+
 pub spec fn message_size(message: Message) -> Int {
   match message {
     :opening(digest) | :answer(digest) => digest_size(digest)
