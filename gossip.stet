@@ -182,6 +182,11 @@ pub fn Node.receive(edit self, bytes: [u8]) -> Received fails Refusal {
     }
   }
 
+  claim if traffic.can_relay_view(@budget, old @view)
+      and traffic.can_relay_message(@budget, bytes) {
+    traffic.can_relay_view(@budget, @view)
+  }
+
   message = wire.decode(bytes) else fail :malformed
   if @refusal(message) is some(reason) { fail reason }
 

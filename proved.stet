@@ -3,12 +3,16 @@
 // any series of them.
 import ./gossip { Generation, Name, Node }
 import ./core/replica { Replica }
-import ./core/traffic { follows, is_cut_from }
+import ./core/traffic { can_relay_message, can_relay_view, follows, is_cut_from }
 import ./core/wire
 
 // No message ever leaves `sent`, and any of them can be delivered to anyone at any time. That
 // covers a network that loses, repeats, delays and misdelivers them.
-pub type Cluster { nodes: Map<Name, Node> = Map(), sent: List<List<u8>> = [] }
+pub type Cluster {
+  nodes: Map<Name, Node> = Map(),
+  sent: List<List<u8>> = [],
+  shared_budget: Size?,  // This is none once any node has started with a different one.
+}
   claim every name, node in @nodes { node.name() == name }
 
   // Every view, and every message that was ever sent, follows each publisher's own replica.
@@ -20,18 +24,25 @@ pub type Cluster { nodes: Map<Name, Node> = Map(), sent: List<List<u8>> = [] }
     every bytes in @sent { follows(bytes, name, source_of(@nodes, name)) }
   }
 
+  // If they've all had one budget, each can pass on any fact that `set` has accepted.
+  claim if @shared_budget is some(budget) {
+    (every _, node in @nodes { node.budget == budget and can_relay_view(budget, node.view) })
+      and every bytes in @sent { can_relay_message(budget, bytes) }
+  }
+
 // A publisher's own replica. One that hasn't started has published nothing.
 spec fn source_of(nodes: Map<Name, Node>, name: Name) -> Replica {
   if nodes.get(name) is some(node) { node.view.own() } else { Replica.new(0) }
 }
 
-pub fn Cluster.new() -> Cluster { Cluster {} }
+pub fn Cluster.new(budget: Size) -> Cluster { Cluster { shared_budget: budget } }
 
 // Starts or restarts a node. The proof assumes that its generation rises.
 pub fn Cluster.start(edit self, name: Name, generation: Generation, budget: Size) {
   require not @nodes.has(name) or generation > @nodes[name].view.own().generation
 
   @nodes[name] = Node.new(name, generation, budget)
+  if @shared_budget != budget { @shared_budget = none }
 }
 
 pub fn Cluster.set(edit self, name: Name, key: Str, value: Str) {
@@ -56,6 +67,9 @@ pub fn Cluster.start_exchange(edit self, name: Name) {
 
 pub fn Cluster.deliver(edit self, index: Size, name: Name) {
   require index < @sent.size and @nodes.has(name)
+
+  // No honest message is refused, unless the budgets differ and a name is too long.
+  claim succeeds or (@shared_budget is none and fails :name_too_long(_))
   claim every bytes in @sent[(old @sent).size..] { @hides_no_gap(@nodes[name], bytes) }
 
   replies = @nodes[name].receive(@sent[index]).replies

@@ -89,6 +89,7 @@ pub fn Replica.apply(edit self, delta: Delta) -> List<Event> {
   claim @is_no_older_than(old self)
   claim @generation == max(old @generation, delta.generation)
   claim if delta.generation < old @generation { self == old self }
+  claim every update in @updates { (old @updates).has(update) or delta.updates.has(update) }
   claim if delta.generation > old @generation {
     every update in @updates { delta.updates.has(update) }
   }

@@ -1,5 +1,5 @@
 // What the claims say of a message's bytes.
-import ./replica { Replica }
+import ./replica { Replica, Update }
 import ./view { Name, View, all_follow }
 import ./wire
 
@@ -23,6 +23,36 @@ pub spec fn follows(bytes: [u8], name: Name, source: Replica) -> Bool {
       :updates(shares) => all_follow(shares, name, source)
     }
   }
+}
+
+// A node with this budget could pass on all that's in the view.
+pub spec fn can_relay_view(budget: Int, view: View) -> Bool {
+  every name, held in view.replicas { can_relay(budget, name, held.updates) }
+}
+
+// The same for a message.
+pub spec fn can_relay_message(budget: Int, bytes: [u8]) -> Bool {
+  any message: wire.Message {
+    wire.spells(bytes, message)
+      and if message is :updates(shares) {
+        every share in shares { can_relay(budget, share.publisher, share.delta.updates) }
+      } else {
+        true
+      }
+  }
+}
+
+spec fn can_relay(budget: Int, publisher: Name, updates: [Update]) -> Bool {
+  wire.budget_for_name(publisher) <= budget
+    and every update in updates { wire.can_send(budget, publisher, update) }
+}
+
+proof fn what_is_sent_can_be_relayed(bytes: [u8], sender: View, budget: Int) {
+  about is_cut_from(bytes, sender), can_relay_message(budget, bytes)
+
+  require is_cut_from(bytes, sender) and can_relay_view(budget, sender)
+
+  claim can_relay_message(budget, bytes)
 }
 
 proof fn sending_leaves_no_gap(bytes: [u8], sender: View, name: Name, source: Replica) {

@@ -1,5 +1,5 @@
 // All that one node knows: its own facts, and a replica of each other publisher's.
-import ./replica { Delta, Event, Generation, Replica }
+import ./replica { Delta, Event, Generation, Replica, Update }
 
 // Identifies a node, and stays the same when it restarts.
 pub type Name = Text where not it.is_empty()
@@ -43,6 +43,13 @@ pub fn View.apply(edit self, shares: [Share]) -> List<Change> {
     (old @replicas).has(name) or any share in shares { share.publisher == name }
   }
 
+  claim every name, held in @replicas {
+    every update in held.updates {
+      (old self).holds(name, update)
+        or any share in shares { share.publisher == name and share.delta.updates.has(update) }
+    }
+  }
+
   claim every name: Name {
     every source: Replica {
       if (old self).follows(name, source) and all_follow(shares, name, source) {
@@ -74,6 +81,10 @@ pub fn View.apply(edit self, shares: [Share]) -> List<Change> {
   }
 
   changes
+}
+
+pub spec fn View.holds(self, name: Name, update: Update) -> Bool {
+  @replicas.get(name) is some(held) and held.updates.has(update)
 }
 
 pub spec fn View.is_no_older_than(self, before: View) -> Bool {
