@@ -32,6 +32,15 @@ pub spec fn Digest.describes(self, view: View) -> Bool {
   }
 }
 
+// It leaves out no name that it covers and the view has, so a peer never sends what's already held.
+pub spec fn Digest.lists_what_it_covers(self, view: View) -> Bool {
+  every name, _ in view.replicas {
+    if @covers(name) {
+      any entry in @entries { entry.publisher == name }
+    }
+  }
+}
+
 // Where the digest says that its sender is with a publisher.
 pub spec fn Digest.position(self, publisher: Name) -> Position? {
   @entries.last_where(entry => entry.publisher == publisher)?.position

@@ -10,13 +10,35 @@ import ./wire
 pub fn summarize(view: View, budget: Int, edit rng: Rng) -> Digest {
   require budget >= wire.empty_digest_size
   claim result.describes(view)
+  claim result.lists_what_it_covers(view)
   claim wire.digest_size(result) <= budget
 
+  // It only stops at an entry that doesn't fit.
+  claim if result.is_partial {
+    any name, held in view.replicas {
+      wire.digest_size(result)
+          + wire.entry_size(Entry { publisher: name, position: held.position() })
+        > budget
+    }
+  }
+
   names = view.replicas.keys().sorted()
+  prove every i in 0..names.size {
+    every j in 0..i { names[j] < names[i] }
+  }
+
+  prove every name, _ in view.replicas { names.has(name) }
   start = rng.below(names.size)
   var entries = List<Entry>(), left = budget - wire.empty_digest_size
   for offset in 0..names.size {
     invariant 0 <= left == budget - wire.empty_digest_size - entries.sum(wire.entry_size)
+    invariant entries.size == offset
+    invariant every i in 0..offset { entries[i].publisher == names[rotated(start, i, names.size)] }
+    invariant every i in 0..names.size {
+      if steps_to(start, i, names.size) < offset {
+        entries[steps_to(start, i, names.size)].publisher == names[i]
+      }
+    }
 
     publisher = names[(start + offset) % names.size]
     entry = Entry { publisher, position: view.replicas[publisher].position() }
@@ -26,4 +48,12 @@ pub fn summarize(view: View, budget: Int, edit rng: Rng) -> Digest {
   }
 
   Digest { entries, is_partial: false }
+}
+
+spec fn rotated(start: Int, offset: Int, size: Int) -> Int {
+  if start + offset < size { start + offset } else { start + offset - size }
+}
+
+spec fn steps_to(start: Int, index: Int, size: Int) -> Int {
+  if index >= start { index - start } else { index + size - start }
 }
