@@ -169,6 +169,34 @@ pub fn Node.receive(edit self, bytes: [u8]) -> Received fails Refusal {
       })
   }
 
+  // An opening is answered with a digest, after any updates.
+  claim if succeeds and wire.decode(bytes) is some(:opening(_)) {
+    result.replies.last() is some(reply) and any digest: Digest {
+      wire.spells(reply, :answer(digest)) and digest.describes(@view)
+    }
+  }
+
+  // A digest changes nothing, and gets updates if its sender lacks any that it covers.
+  claim if succeeds and wire.decode(bytes) is some(:opening(peer) | :answer(peer)) {
+    identical(@view, old @view)
+      and if traffic.can_relay_view(@budget, @view) and peer.asks_for_more(@view) {
+        result.replies.first() is some(reply) and traffic.advances(reply, @view, peer)
+      } else {
+        true
+      }
+  }
+
+  // Updates that start where the view has got to are never dropped.
+  claim if succeeds and wire.decode(bytes) is some(:updates(shares)) {
+    every share in shares {
+      if share.publisher != @name()
+          and share.delta.is_well_formed()
+          and share.delta.advances((old @view).position(share.publisher)) {
+        @view.is_ahead_of(old @view, share.publisher)
+      }
+    }
+  }
+
   // Replies say only what's in the view, and a message that leaves no gap makes none.
   claim if succeeds {
     every reply in result.replies { traffic.is_cut_from(reply, @view) }

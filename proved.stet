@@ -2,8 +2,10 @@
 // method for each thing that can happen, and each has to keep the type's claims, so they hold after
 // any series of them.
 import ./gossip { Generation, Name, Node }
+import ./core/digest { Digest, Entry }
 import ./core/replica { Replica }
-import ./core/traffic { can_relay_message, can_relay_view, follows, is_cut_from }
+import ./core/traffic { advances, can_relay_message, can_relay_view, follows, is_cut_from }
+import ./core/view { Share, View }
 import ./core/wire
 
 // No message ever leaves `sent`, and any of them can be delivered to anyone at any time. That
@@ -84,13 +86,14 @@ pub fn Cluster.deliver(edit self, index: Size, name: Name) {
 spec fn Cluster.hides_no_gap(self, sender: Node, bytes: [u8]) -> Bool {
   some(:opening(digest) | :answer(digest)) = wire.decode(bytes) else return true
   every entry in digest.entries {
-    source = source_of(@nodes, entry.publisher)
-    every current in source.updates {
-      if entry.position.generation == source.generation
-          and current.version <= entry.position.version {
-        sender.get(entry.publisher, current.key) == current.value
-      }
-    }
+    has_all_up_to(sender, entry, source_of(@nodes, entry.publisher))
+  }
+}
+
+spec fn has_all_up_to(node: Node, entry: Entry, source: Replica) -> Bool {
+  entry.position.generation != source.generation or every current in source.updates {
+    current.version > entry.position.version
+      or node.get(entry.publisher, current.key) == current.value
   }
 }
 
@@ -104,7 +107,92 @@ pub proof fn the_same_position_means_the_same_facts(cluster: Cluster, reader: Na
   }
 }
 
+// Gossip never stalls. If a reader's digest covers a publisher on which a peer is ahead of it, then
+// the peer's first reply takes the reader further with some publisher. That holds in either half of
+// an exchange.
+pub fn a_reply_makes_progress(
+  cluster: Cluster,
+  reader_name: Name,
+  peer_name: Name,
+  digest: Digest,
+  is_opening: Bool,
+) -> Node {
+  require cluster.nodes.has(reader_name) and cluster.nodes.has(peer_name)
+  spec before = cluster.nodes[reader_name].view
+  proved require cluster.shared_budget is not none and digest.describes(before)
+  claim succeeds
+  claim if any name: Name {
+    digest.covers(name) and cluster.nodes[peer_name].view.is_ahead_of(before, name)
+  } {
+    succeeds and any name: Name { result.view.is_ahead_of(before, name) }
+  }
+
+  var reader = copy cluster.nodes[reader_name], peer = copy cluster.nodes[peer_name]
+  spec source = peer.view
+  proof nobody_is_ahead_of_a_publisher(cluster, peer_name, reader_name)
+  proof nobody_is_ahead_of_a_publisher(cluster, reader_name, peer_name)
+  proof a_digest_gives_each_position(digest, before)
+  prove every entry in digest.entries {
+    entry.publisher != peer_name or entry.position <= source.own().position()
+  }
+
+  message: wire.Message = if is_opening { :opening(digest) } else { :answer(digest) }
+  bytes = wire.encode(message)
+  prove wire.spells(bytes, message)
+  reply = peer.receive(bytes).replies.first() else return reader
+  prove is_cut_from(reply, peer.view)
+  prove if cluster.shared_budget is some(budget) { can_relay_message(budget, reply) }
+  _ = reader.receive(reply)
+  prove if advances(reply, source, digest) {
+    any name: Name { reader.view.is_ahead_of(before, name) }
+  } by {
+    if wire.decode(reply) is some(:updates(shares)) {
+      prove shares.size > 0 and shares[0].is_cut_from(source)
+      prove shares[0].delta.advances(before.position(shares[0].publisher))
+      only_a_node_that_is_ahead_can_advance_one(shares[0], source, before)
+      prove reader.view.is_ahead_of(before, shares[0].publisher)
+    }
+  }
+
+  reader
+}
+
+proof fn only_a_node_that_is_ahead_can_advance_one(share: Share, sender: View, reader: View) {
+  require share.is_cut_from(sender) and share.delta.advances(reader.position(share.publisher))
+  claim sender.is_ahead_of(reader, share.publisher)
+
+  if share.delta.updates.first() is some(update) { prove sender.holds(share.publisher, update) }
+}
+
+proof fn a_digest_gives_each_position(digest: Digest, view: View) {
+  require digest.describes(view)
+  claim every name: Name {
+    if digest.covers(name) { digest.position(name) == view.position(name) }
+  }
+}
+
+proof fn nobody_is_ahead_of_a_publisher(cluster: Cluster, reader: Name, publisher: Name) {
+  require cluster.nodes.has(reader) and cluster.nodes.has(publisher)
+  claim not cluster.nodes[reader].view.is_ahead_of(cluster.nodes[publisher].view, publisher)
+}
+
 proof fn a_digest_hides_no_gap(cluster: Cluster, name: Name, bytes: [u8]) {
   require cluster.nodes.has(name) and is_cut_from(bytes, cluster.nodes[name].view)
   claim cluster.hides_no_gap(cluster.nodes[name], bytes)
+
+  if wire.decode(bytes) is some(:opening(digest) | :answer(digest)) {
+    sender = cluster.nodes[name]
+    prove digest.describes(sender.view)
+    prove every entry in digest.entries {
+      has_all_up_to(sender, entry, source_of(cluster.nodes, entry.publisher))
+    } by {
+      an_entry_hides_no_gap(sender, entry, source_of(cluster.nodes, entry.publisher))
+    }
+  }
+}
+
+proof fn an_entry_hides_no_gap(node: Node, entry: Entry, source: Replica) {
+  require node.view.follows(entry.publisher, source)
+    and node.position(entry.publisher) == entry.position
+  claim has_all_up_to(node, entry, source)
 }

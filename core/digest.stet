@@ -25,23 +25,25 @@ pub fn Digest.positions(self) -> Map<Name, Position> {
   positions
 }
 
-// Each entry says just how far the view has got.
+// Each entry says just how far the view has got. Nor is a name left out that's covered and known,
+// so a peer never sends what's already held.
 pub spec fn Digest.describes(self, view: View) -> Bool {
-  every entry in @entries {
+  (every entry in @entries {
     view.replicas.get(entry.publisher) is some(held) and entry.position == held.position()
-  }
-}
-
-// It leaves out no name that it covers and the view has, so a peer never sends what's already held.
-pub spec fn Digest.lists_what_it_covers(self, view: View) -> Bool {
-  every name, _ in view.replicas {
-    if @covers(name) {
-      any entry in @entries { entry.publisher == name }
+  })
+    and every name, _ in view.replicas {
+      if @covers(name) {
+        any entry in @entries { entry.publisher == name }
+      }
     }
-  }
 }
 
 // Where the digest says that its sender is with a publisher.
 pub spec fn Digest.position(self, publisher: Name) -> Position? {
   @entries.last_where(entry => entry.publisher == publisher)?.position
+}
+
+// The view has something that the digest's sender lacks, among the names that the digest covers.
+pub spec fn Digest.asks_for_more(self, view: View) -> Bool {
+  any name, held in view.replicas { @covers(name) and held.is_ahead_of(@position(name)) }
 }

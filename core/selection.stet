@@ -3,6 +3,7 @@
 import random { Rng }
 import ./digest { Digest }
 import ./replica { Delta, Position, Replica, Update, Version, last_version }
+import ./traffic { can_relay_view }
 import ./view { Name, Share, View }
 import ./wire
 
@@ -39,6 +40,9 @@ pub fn select(view: View, digest: Digest, budget: Int, edit rng: Rng) -> List<Sh
       )
     }
   }
+
+  // So it sends something if the peer lacks anything, unless that's too large for the budget.
+  claim if can_relay_view(budget, view) and digest.asks_for_more(view) { result.size > 0 }
 
   // After the first, which may have won the lottery, those furthest behind come first.
   claim are_ranked(result, view)

@@ -10,7 +10,6 @@ import ./wire
 pub fn summarize(view: View, budget: Int, edit rng: Rng) -> Digest {
   require budget >= wire.empty_digest_size
   claim result.describes(view)
-  claim result.lists_what_it_covers(view)
   claim wire.digest_size(result) <= budget
 
   // It only stops at an entry that doesn't fit.

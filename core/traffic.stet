@@ -1,6 +1,7 @@
 // What the claims say of a message's bytes.
+import ./digest { Digest }
 import ./replica { Replica, Update }
-import ./view { Name, View, all_follow }
+import ./view { Name, Share, View, all_follow }
 import ./wire
 
 // The bytes are a message that says only what's in the view, and skips none of its updates.
@@ -21,6 +22,17 @@ pub spec fn follows(bytes: [u8], name: Name, source: Replica) -> Bool {
         entry.publisher != name or entry.position <= source.position()
       }
       :updates(shares) => all_follow(shares, name, source)
+    }
+  }
+}
+
+// The bytes are a message with some updates, each share of which takes the digest's sender further.
+pub spec fn advances(bytes: [u8], sender: View, peer: Digest) -> Bool {
+  any shares: List<Share> {
+    wire.spells(bytes, :updates(shares)) and shares.size > 0 and every share in shares {
+      share.is_cut_from(sender)
+        and peer.covers(share.publisher)
+        and share.delta.advances(peer.position(share.publisher))
     }
   }
 }

@@ -1,5 +1,5 @@
 // All that one node knows: its own facts, and a replica of each other publisher's.
-import ./replica { Delta, Event, Generation, Replica, Update }
+import ./replica { Delta, Event, Generation, Position, Replica, Update }
 
 // Identifies a node, and stays the same when it restarts.
 pub type Name = Text where not it.is_empty()
@@ -58,6 +58,15 @@ pub fn View.apply(edit self, shares: [Share]) -> List<Change> {
     }
   }
 
+  // A share that starts where the view has got to is never dropped.
+  claim every share in shares {
+    if share.publisher != @owner
+        and share.delta.is_well_formed()
+        and share.delta.advances((old self).position(share.publisher)) {
+      @is_ahead_of(old self, share.publisher)
+    }
+  }
+
   // Shares from before a publisher's restart do nothing to it, and nor do other publishers'.
   claim every name, before in old @replicas {
     if every share in shares {
@@ -68,7 +77,16 @@ pub fn View.apply(edit self, shares: [Share]) -> List<Change> {
   }
 
   var changes = List<Change>()
-  for share in shares {
+  for index, share in shares {
+    invariant @is_no_older_than(old self)
+    invariant every done in shares[..index] {
+      if done.publisher != @owner
+          and done.delta.is_well_formed()
+          and done.delta.advances((old self).position(done.publisher)) {
+        @is_ahead_of(old self, done.publisher)
+      }
+    }
+
     publisher = share.publisher
     if publisher == @owner { continue }
     if not @replicas.has(publisher) {
@@ -81,6 +99,13 @@ pub fn View.apply(edit self, shares: [Share]) -> List<Change> {
   }
 
   changes
+}
+
+pub spec fn View.position(self, name: Name) -> Position? { @replicas.get(name)?.position() }
+
+// It has got further than `before` with this publisher.
+pub spec fn View.is_ahead_of(self, before: View, name: Name) -> Bool {
+  @replicas.get(name) is some(held) and held.is_ahead_of(before.position(name))
 }
 
 pub spec fn View.holds(self, name: Name, update: Update) -> Bool {
