@@ -6,6 +6,7 @@ pub module
 import fnv
 import random { Rng }
 import ./core/digest { Digest }
+import ./core/mirror
 import ./core/replica { Replica }
 import ./core/selection
 import ./core/summary
@@ -150,6 +151,8 @@ pub fn Node.receive(edit self, bytes: [u8]) -> Received fails Refusal {
   claim @view.own() == (old @view).own()
   claim if fails { identical(self, old self) }
 
+  claim if succeeds { mirror.are_exact(result.changes, old @view, @view) }
+
   // A message is refused for just these reasons.
   claim (fails :malformed) == (wire.decode(bytes) is none)
   claim if wire.decode(bytes) is some(:updates(shares)) {
@@ -188,13 +191,7 @@ pub fn Node.receive(edit self, bytes: [u8]) -> Received fails Refusal {
 
   // Updates that start where the view has got to are never dropped.
   claim if succeeds and wire.decode(bytes) is some(:updates(shares)) {
-    every share in shares {
-      if share.publisher != @name()
-          and share.delta.is_well_formed()
-          and share.delta.advances((old @view).position(share.publisher)) {
-        @view.is_ahead_of(old @view, share.publisher)
-      }
-    }
+    every share in shares { @view.has_used(share, old @view) }
   }
 
   // Replies say only what's in the view, and a message that leaves no gap makes none.

@@ -1,4 +1,5 @@
 // What one node holds of one publisher's facts. A publisher keeps its own facts in the same way.
+import ./mirror
 
 // Numbers a publisher's runs. Each restart has a higher one.
 pub type Generation = Int where it >= 0
@@ -98,10 +99,15 @@ pub fn Replica.apply(edit self, delta: Delta) -> List<Event> {
     if (old self).follows(source) and delta.follows(source) { @follows(source) }
   }
 
-  // A delta that leaves no gap is taken to its end.
-  claim if delta.generation == @generation and delta.after <= @version() {
-    every update in delta.updates { update.version <= @version() }
+  // The events are exactly what happened.
+  claim every key: Text {
+    mirror.after_events(mirror.in_replica(old self, key), result, key)
+      == mirror.in_replica(self, key)
   }
+
+  claim result.has(:restarted) == (@generation > old @generation)
+
+  claim @has_taken(delta)
 
   if delta.generation < @generation { return [] }
   var events = List<Event>()
@@ -118,17 +124,42 @@ pub fn Replica.apply(edit self, delta: Delta) -> List<Event> {
       if (old self).follows(source) and delta.follows(source) { @follows(source) }
     }
 
+    invariant every key: Text {
+      mirror.after_events(mirror.in_replica(old self, key), events, key)
+        == mirror.in_replica(self, key)
+    }
+
     if update.version <= @version() { continue }
     if @get(update.key) != update.value { events.push(update.event()) }
+    spec before = self
     @record(update)
+    prove every source: Replica {
+      if before.follows(source) and delta.follows(source) { @follows(source) }
+    } by {
+      the_next_update_leaves_no_gap(before, self, delta, index, source)
+    }
   }
 
   events
 }
 
 fn Replica.restart(edit self, generation: Generation) -> List<Event> {
+  claim self == Replica.new(generation) and result.first() == :restarted
+  claim every key: Text {
+    mirror.after_events(mirror.in_replica(old self, key), result, key) == :absent
+  }
+
   var events: List<Event> = [:restarted]
-  for key, _ in @facts() { events.push(:deleted(key)) }
+  facts = @facts()
+  for key, _ in facts {
+    invariant every other: Text {
+      mirror.after_events(mirror.in_replica(self, other), events, other)
+        == if _rest.has(other) { mirror.in_replica(self, other) } else { :absent }
+    }
+
+    events.push(:deleted(key))
+  }
+
   self = Replica.new(generation)
   events
 }
@@ -213,6 +244,12 @@ pub spec fn Replica.has_reached(self, update: Update) -> Bool {
   }
 }
 
+// It has the delta's generation or a later one, and a delta that left no gap was taken to its end.
+pub spec fn Replica.has_taken(self, delta: Delta) -> Bool {
+  if @generation != delta.generation { return @generation > delta.generation }
+  delta.after > @version() or every update in delta.updates { update.version <= @version() }
+}
+
 // The versions rise, starting from `after`.
 pub spec fn Delta.is_well_formed(self) -> Bool {
   is_ascending(@updates) and every update in @updates { update.version > @after }
@@ -240,4 +277,25 @@ pub spec fn Delta.advances(self, peer: Position?) -> Bool {
   } else {
     @after == 0
   }
+}
+
+proof fn the_next_update_leaves_no_gap(
+  before: Replica,
+  after: Replica,
+  delta: Delta,
+  index: Size,
+  source: Replica,
+) {
+  require before.follows(source) and delta.follows(source)
+  require before.generation == delta.generation == after.generation
+  require index < delta.updates.size and delta.after <= before.version()
+  require every done in delta.updates[..index] { done.version <= before.version() }
+
+  spec update = delta.updates[index]
+
+  require before.version() < update.version == after.version() and after.updates.has(update)
+  require every held in before.updates { held.key == update.key or after.updates.has(held) }
+  require every held in after.updates { held == update or before.updates.has(held) }
+
+  claim after.follows(source)
 }

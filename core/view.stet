@@ -1,4 +1,5 @@
 // All that one node knows: its own facts, and a replica of each other publisher's.
+import ./mirror
 import ./replica { Delta, Event, Generation, Position, Replica, Update }
 
 // Identifies a node, and stays the same when it restarts.
@@ -58,14 +59,10 @@ pub fn View.apply(edit self, shares: [Share]) -> List<Change> {
     }
   }
 
-  // A share that starts where the view has got to is never dropped.
-  claim every share in shares {
-    if share.publisher != @owner
-        and share.delta.is_well_formed()
-        and share.delta.advances((old self).position(share.publisher)) {
-      @is_ahead_of(old self, share.publisher)
-    }
-  }
+  // The changes are exactly what happened.
+  claim mirror.are_exact(result, old self, self)
+
+  claim every share in shares { @has_used(share, old self) }
 
   // Shares from before a publisher's restart do nothing to it, and nor do other publishers'.
   claim every name, before in old @replicas {
@@ -79,26 +76,51 @@ pub fn View.apply(edit self, shares: [Share]) -> List<Change> {
   var changes = List<Change>()
   for index, share in shares {
     invariant @is_no_older_than(old self)
-    invariant every done in shares[..index] {
-      if done.publisher != @owner
-          and done.delta.is_well_formed()
-          and done.delta.advances((old self).position(done.publisher)) {
-        @is_ahead_of(old self, done.publisher)
-      }
-    }
+    invariant mirror.are_exact(changes, old self, self)
+    invariant every done in shares[..index] { @has_used(done, old self) }
 
-    publisher = share.publisher
-    if publisher == @owner { continue }
-    if not @replicas.has(publisher) {
-      @replicas[publisher] = Replica.new(share.delta.generation)
-      changes.push(Change { publisher, event: :joined })
+    if share.publisher == @owner { continue }
+    spec before = self
+    @apply_share(share, edit changes)
+    proof a_share_that_was_taken_was_used(share, old self, self)
+    prove every done in shares[..index] { @has_used(done, old self) } by {
+      a_share_stays_used(done, old self, before, self)
     }
-
-    events = @replicas[publisher].apply(share.delta)
-    for event in take events { changes.push(Change { publisher, event }) }
   }
 
   changes
+}
+
+fn View.apply_share(edit self, share: Share, edit changes: List<Change>) {
+  claim @owner == old @owner and @is_no_older_than(old self)
+  claim every name: Name {
+    name == share.publisher or @replicas.get(name) == (old @replicas).get(name)
+  }
+
+  claim @replicas.get(share.publisher) is some(held) and held.has_taken(share.delta)
+  claim every start: View {
+    if (old self).is_no_older_than(start) and mirror.are_exact(old changes, start, old self) {
+      mirror.are_exact(changes, start, self)
+    }
+  }
+
+  publisher = share.publisher
+  if not @replicas.has(publisher) {
+    @replicas[publisher] = Replica.new(share.delta.generation)
+    changes.push(Change { publisher, event: :joined })
+  }
+
+  report(edit changes, publisher, @replicas[publisher].apply(share.delta))
+}
+
+fn report(edit changes: List<Change>, publisher: Name, take events: List<Event>) {
+  claim mirror.adds(changes, old changes, publisher, old events)
+
+  for done, event in take events {
+    invariant mirror.adds(changes, old changes, publisher, (old events)[..done])
+
+    changes.push(Change { publisher, event })
+  }
 }
 
 pub spec fn View.position(self, name: Name) -> Position? { @replicas.get(name)?.position() }
@@ -106,6 +128,14 @@ pub spec fn View.position(self, name: Name) -> Position? { @replicas.get(name)?.
 // It has got further than `before` with this publisher.
 pub spec fn View.is_ahead_of(self, before: View, name: Name) -> Bool {
   @replicas.get(name) is some(held) and held.is_ahead_of(before.position(name))
+}
+
+// If the share started just where `before` had got to with another node, this has got further.
+pub spec fn View.has_used(self, share: Share, before: View) -> Bool {
+  share.publisher == before.owner
+    or not share.delta.is_well_formed()
+    or not share.delta.advances(before.position(share.publisher))
+    or @is_ahead_of(before, share.publisher)
 }
 
 pub spec fn View.holds(self, name: Name, update: Update) -> Bool {
@@ -142,4 +172,15 @@ proof fn publishing_or_restarting_leaves_no_gap(
   require after.is_no_older_than(before) and reader.follows(name, before)
 
   claim reader.follows(name, after)
+}
+
+proof fn a_share_that_was_taken_was_used(share: Share, before: View, after: View) {
+  require after.is_no_older_than(before)
+  require after.replicas.get(share.publisher) is some(held) and held.has_taken(share.delta)
+  claim after.has_used(share, before)
+}
+
+proof fn a_share_stays_used(share: Share, start: View, before: View, after: View) {
+  require before.has_used(share, start) and after.is_no_older_than(before)
+  claim after.has_used(share, start)
 }
