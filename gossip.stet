@@ -191,7 +191,8 @@ pub fn Node.receive(edit self, bytes: [u8]) -> Received fails Refusal {
 
   // Updates that start where the view has got to are never dropped.
   claim if succeeds and wire.decode(bytes) is some(:updates(shares)) {
-    every share in shares { @view.has_used(share, old @view) }
+    @view.comes_from(old @view, shares)
+      and every share in shares { @view.has_used(share, old @view) }
   }
 
   // Replies say only what's in the view, and a message that leaves no gap makes none.

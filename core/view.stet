@@ -40,16 +40,7 @@ pub fn View.publish(edit self, key: Str, value: Str?) {
 pub fn View.apply(edit self, shares: [Share]) -> List<Change> {
   claim @owner == old @owner and @own() == (old self).own()
   claim @is_no_older_than(old self)
-  claim every name, _ in @replicas {
-    (old @replicas).has(name) or any share in shares { share.publisher == name }
-  }
-
-  claim every name, held in @replicas {
-    every update in held.updates {
-      (old self).holds(name, update)
-        or any share in shares { share.publisher == name and share.delta.updates.has(update) }
-    }
-  }
+  claim @comes_from(old self, shares)
 
   claim every name: Name {
     every source: Replica {
@@ -76,6 +67,7 @@ pub fn View.apply(edit self, shares: [Share]) -> List<Change> {
   var changes = List<Change>()
   for index, share in shares {
     invariant @is_no_older_than(old self)
+    invariant @comes_from(old self, shares)
     invariant mirror.are_exact(changes, old self, self)
     invariant every done in shares[..index] { @has_used(done, old self) }
 
@@ -98,6 +90,7 @@ fn View.apply_share(edit self, share: Share, edit changes: List<Change>) {
   }
 
   claim @replicas.get(share.publisher) is some(held) and held.has_taken(share.delta)
+  claim @comes_from(old self, [share])
   claim every start: View {
     if (old self).is_no_older_than(start) and mirror.are_exact(old changes, start, old self) {
       mirror.are_exact(changes, start, self)
@@ -136,6 +129,24 @@ pub spec fn View.has_used(self, share: Share, before: View) -> Bool {
     or not share.delta.is_well_formed()
     or not share.delta.advances(before.position(share.publisher))
     or @is_ahead_of(before, share.publisher)
+}
+
+// Each publisher's generation and each update that's held in it comes from `before` or from a
+// share, and was of that same generation there. So nothing crosses a restart.
+pub spec fn View.comes_from(self, before: View, shares: [Share]) -> Bool {
+  every name, held in @replicas {
+    was_held = before.replicas.get(name)?.generation == held.generation
+    (was_held or any share in shares { share.is_about(name, held.generation) })
+      and every update in held.updates {
+        (was_held and before.holds(name, update)) or any share in shares {
+          share.is_about(name, held.generation) and share.delta.updates.has(update)
+        }
+      }
+  }
+}
+
+spec fn Share.is_about(self, name: Name, generation: Generation) -> Bool {
+  @publisher == name and @delta.generation == generation
 }
 
 pub spec fn View.holds(self, name: Name, update: Update) -> Bool {
