@@ -132,6 +132,8 @@ pub fn Node.publishers(self) -> List<Name> { @view.replicas.keys().sorted() }
 
 // Returns a message to send to any peer. The replies that follow carry updates in both directions.
 pub fn Node.start_exchange(edit self) -> List<u8> {
+  claim never panics
+  claim terminates
   claim result.size <= @budget
   claim identical(@view, old @view)
   claim any digest: Digest {
@@ -143,17 +145,22 @@ pub fn Node.start_exchange(edit self) -> List<u8> {
 
 // Handles a peer's message. Messages may be lost, repeated or late. A refusal changes nothing.
 pub fn Node.receive(edit self, bytes: [u8]) -> Received fails Refusal {
+  // These hold whatever the bytes are.
+  claim never panics
+  claim terminates
+  claim if fails { identical(self, old self) }
+  claim @view.is_no_older_than(old @view)
+  claim @view.own() == (old @view).own()
+  claim if succeeds { mirror.are_exact(result.changes, old @view, @view) }
   claim if succeeds {
     every reply in result.replies { reply.size <= @budget }
   }
 
-  claim @view.is_no_older_than(old @view)
-  claim @view.own() == (old @view).own()
-  claim if fails { identical(self, old self) }
+  claim if succeeds {
+    every reply in result.replies { traffic.is_cut_from(reply, @view) }
+  }
 
-  claim if succeeds { mirror.are_exact(result.changes, old @view, @view) }
-
-  // A message is refused for just these reasons.
+  // A message is only refused for the reason that's given.
   claim (fails :malformed) == (wire.decode(bytes) is none)
   claim if wire.decode(bytes) is some(:updates(shares)) {
     if shares.all(share => wire.budget_for_name(share.publisher) <= @budget) {
@@ -164,12 +171,7 @@ pub fn Node.receive(edit self, bytes: [u8]) -> Received fails Refusal {
   }
 
   claim if wire.decode(bytes) is some(:opening(peer) | :answer(peer)) {
-    succeeds
-      or (fails :superseded(generation) and any entry in peer.entries {
-        entry.publisher == @name()
-          and entry.position > @view.own().position()
-          and entry.position.generation == generation
-      })
+    succeeds or (fails :superseded(generation) and @is_superseded(peer, generation))
   }
 
   // An opening is answered with a digest, after any updates.
@@ -182,24 +184,18 @@ pub fn Node.receive(edit self, bytes: [u8]) -> Received fails Refusal {
   // A digest changes nothing, and gets updates if its sender lacks any that it covers.
   claim if succeeds and wire.decode(bytes) is some(:opening(peer) | :answer(peer)) {
     identical(@view, old @view)
-      and if traffic.can_relay_view(@budget, @view) and peer.asks_for_more(@view) {
-        result.replies.first() is some(reply) and traffic.advances(reply, @view, peer)
-      } else {
-        true
-      }
+      and (not traffic.can_relay_view(@budget, @view)
+        or not peer.asks_for_more(@view)
+        or (result.replies.first() is some(reply) and traffic.advances(reply, @view, peer)))
   }
 
-  // Updates that start where the view has got to are never dropped.
+  // Nothing crosses a restart, and updates that start where the view has got to are taken.
   claim if succeeds and wire.decode(bytes) is some(:updates(shares)) {
     @view.comes_from(old @view, shares)
       and every share in shares { @view.has_used(share, old @view) }
   }
 
-  // Replies say only what's in the view, and a message that leaves no gap makes none.
-  claim if succeeds {
-    every reply in result.replies { traffic.is_cut_from(reply, @view) }
-  }
-
+  // These two are steps in proved.stet's induction.
   claim every name: Name {
     every source: Replica {
       if (old @view).follows(name, source) and traffic.follows(bytes, name, source) {
@@ -247,6 +243,12 @@ fn Node.digest(edit self) -> Digest { summary.summarize(@view, @budget, edit @rn
 
 // Returns one message, or none at all if there's nothing to tell the peer.
 fn Node.updates_for(edit self, peer: Digest) -> List<List<u8>> {
+  claim identical(@view, old @view)
+  claim every reply in result { reply.size <= @budget and traffic.is_cut_from(reply, @view) }
+  claim if traffic.can_relay_view(@budget, @view) and peer.asks_for_more(@view) {
+    result.size == 1 and traffic.advances(result[0], @view, peer)
+  }
+
   shares = selection.select(@view, peer, @budget, edit @rng)
   if shares.is_empty() { [] } else { [wire.encode(:updates(shares))] }
 }
@@ -267,4 +269,13 @@ spec fn Node.has_published(self, before: Node, key: Str, value: Str?) -> Bool {
     and every name: Name {
       name == @name() or @view.replicas.get(name) == before.view.replicas.get(name)
     }
+}
+
+// The peer has got further with this node's name than this node has, in that generation.
+spec fn Node.is_superseded(self, peer: Digest, generation: Generation) -> Bool {
+  any entry in peer.entries {
+    entry.publisher == @name()
+      and entry.position > @view.own().position()
+      and entry.position.generation == generation
+  }
 }

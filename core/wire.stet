@@ -234,6 +234,7 @@ fn read_entry(edit input: Cursor) -> Entry {
 }
 
 fn read_share(edit input: Cursor) -> Share {
+  claim if succeeds { input.remaining() < old input.remaining() }
   claim every share: Share {
     if share.delta.is_well_formed() and (old input.rest).starts_with(share_bytes(share)) {
       succeeds and result == share and old input.rest == share_bytes(share) + input.rest
@@ -276,6 +277,7 @@ fn read_entries(edit input: Cursor) -> List<Entry> {
 
   var found = List<Entry>()
   while input.rest.first() != end_of_list {
+    decreases input.remaining()
     invariant every entries: List<Entry> {
       if (old input.rest).starts_with(entries_bytes(entries)) {
         found.is_prefix_of(entries) and old input.rest == found.flat_map(entry_bytes) + input.rest
@@ -304,6 +306,7 @@ fn read_shares(edit input: Cursor) -> List<Share> {
 
   var found = List<Share>()
   while input.rest.first() != end_of_list {
+    decreases input.remaining()
     invariant every shares: List<Share> {
       if are_well_formed(shares) and (old input.rest).starts_with(shares_bytes(shares)) {
         found.is_prefix_of(shares) and old input.rest == found.flat_map(share_bytes) + input.rest
@@ -324,6 +327,7 @@ fn read_shares(edit input: Cursor) -> List<Share> {
 }
 
 fn read_updates(edit input: Cursor) -> List<Update> {
+  claim input.remaining() <= old input.remaining()
   claim every updates: List<Update> {
     if are_numbered(updates) and (old input.rest).starts_with(updates_bytes(updates)) {
       succeeds and result == updates and old input.rest == updates_bytes(updates) + input.rest
@@ -332,6 +336,7 @@ fn read_updates(edit input: Cursor) -> List<Update> {
 
   var found = List<Update>()
   while input.rest.first() != end_of_list {
+    decreases input.remaining()
     invariant every updates: List<Update> {
       if are_numbered(updates) and (old input.rest).starts_with(updates_bytes(updates)) {
         found.is_prefix_of(updates) and old input.rest == found.flat_map(update_bytes) + input.rest
