@@ -160,8 +160,6 @@ pub fn a_reply_makes_progress(
 proof fn only_a_node_that_is_ahead_can_advance_one(share: Share, sender: View, reader: View) {
   require share.is_cut_from(sender) and share.delta.advances(reader.position(share.publisher))
   claim sender.is_ahead_of(reader, share.publisher)
-
-  if share.delta.updates.first() is some(update) { prove sender.holds(share.publisher, update) }
 }
 
 proof fn a_digest_gives_each_position(digest: Digest, view: View) {
@@ -182,7 +180,6 @@ proof fn a_digest_hides_no_gap(cluster: Cluster, name: Name, bytes: [u8]) {
 
   if wire.decode(bytes) is some(:opening(digest) | :answer(digest)) {
     sender = cluster.nodes[name]
-    prove digest.describes(sender.view)
     prove every entry in digest.entries {
       has_all_up_to(sender, entry, source_of(cluster.nodes, entry.publisher))
     } by {

@@ -117,16 +117,9 @@ pub fn Replica.apply(edit self, delta: Delta) -> List<Event> {
   if delta.after > @version() { return events }
 
   for index, update in delta.updates {
-    invariant every done in delta.updates[..index] { done.version <= @version() }
-
     // The updates come oldest first, so there's no gap even partway through them.
     invariant every source: Replica {
       if (old self).follows(source) and delta.follows(source) { @follows(source) }
-    }
-
-    invariant every key: Text {
-      mirror.after_events(mirror.in_replica(old self, key), events, key)
-        == mirror.in_replica(self, key)
     }
 
     if update.version <= @version() { continue }
