@@ -52,20 +52,39 @@ In a real program, send `start_exchange()` to a random peer every second or so. 
 - **Sharing a message.** The publisher with the most missing updates goes first, oldest update first, and the room that's left goes to the next. Overwritten updates are never sent. About one message in eight starts with a random publisher, so that a busy one can't shut out the rest.
 - **Large clusters.** A digest that doesn't fit lists a run of names, from a random one, and the exchange covers just those.
 - **Restarts.** A higher generation drops all of a publisher's earlier facts. Never use one twice, since that can't always be detected.
-- **Budgets.** Give every node the same one. A node can't relay a fact that's too large for its own, or that publisher's later updates.
+- **Budgets.** Give every node the same one. A node can't relay a fact that's too large for its own, or that publisher's later updates. It also refuses a whole message that has a name that's too long for it.
 - **Memory.** A deleted key is remembered until its publisher restarts, and a publisher is never forgotten. To notice dead nodes, publish a heartbeat and watch its changes.
 - **Trust.** Peers are believed. On an open network, authenticate each message before `receive` sees it.
 - **Speed.** In bench/main.stet, 100 nodes with five facts each agree from nothing in 8 rounds. 1,000 nodes take 104 rounds, at about 0.2 ms an exchange. An update takes time in proportion to its publisher's keys, so two nodes with 10,000 each agree in 0.4 s, and with 50,000 in 11 s.
 
 ## What's proved
-These hold for every call that returns.
-- No message from `start_exchange` or `receive` has more bytes than the budget.
-- Whatever bytes a node receives, it never goes back to a publisher's earlier generation, never takes an update at or below a version that it has reached, and keeps its own facts. A refused message changes nothing.
+The proofs are about `Node`'s calls and the real bytes between them. They don't cover running out of memory.
+
+**For one node, whatever bytes it receives** (gossip.stet):
+- No message from `start_exchange` or `receive` has more bytes than the budget. Both calls always end, and never panic.
+- `set` and `delete` change just that key of the node's own facts, and a change takes the next version. A refused fact or message changes nothing, and no message changes the node's own facts.
+- A node never goes back to a publisher's earlier generation, and never takes an update at or below a version that it has reached. It drops an update only for a later one of the same key, or at a restart.
 - Updates from before a restart that the node knows of are ignored, and none that it held outlives the news of a restart.
-- A digest never claims a version while its node lacks an earlier update that's still current. proved.stet shows that selecting updates, applying them, publishing and restarting each keep that true, in any order. It assumes honest peers and rising generations. That `Node` joins those steps correctly, and that a message's bytes read back as they were written, are only tested.
+- Replaying the reported changes on the old view gives exactly the new one. Each `joined`, `set` and `deleted` is news, and a known publisher is reported as `restarted` just when its generation rose.
+- Every message that a node makes reads back as it was written (core/layout.stet).
+
+**For a cluster of any size** (proved.stet), after any series of starts, restarts, sets, deletes and exchanges, on a network that loses, repeats, delays and misdelivers messages. This assumes that every message was made by one of these nodes, that a name has one live node, and that its generation rises at each restart.
+- No digest claims a version while its node lacks an earlier update that's still current.
+- A node that has reached a publisher's own position has exactly that publisher's facts.
+- No message is refused, except for a name that's too long when the budgets differ.
+- If all the nodes have had one budget, each can send any fact that it holds, and gossip never stalls: when a peer is ahead of a node on a publisher that the node's digest covers, the peer's first reply takes that node further with some publisher. That's for a node whose view hasn't changed since it made the digest.
+
+**For choosing what goes in a message** (core/selection.stet and core/summary.stet):
+- Each publisher's share starts just where the peer's digest says that it has got to, skips nothing that the sender holds, and is news to that peer.
+- A covered publisher's next update is only left out if it doesn't fit in the room that's left. A digest lists every known name that it covers.
+- From the second share on, those furthest behind come first.
 
 ## What's only tested
-- Every node learns every fact in the end, and the reported changes match the view exactly. tests/cluster.tests checks those and the rules above against a full history, on a network that loses, repeats, delays and misdelivers messages.
-- Those furthest behind go first, messages are filled, and a quiet publisher isn't starved.
-- Any fact that `set` accepts fits in a message.
-- Damaged bytes cause no panic. Indexes and arithmetic that the compiler couldn't prove safe are checked at run time.
+- Every node learns every fact in the end. The proof shows that each reply makes progress, but the rest depends on chance: that partial digests come to cover every name, and that a quiet publisher isn't starved. tests/cluster.tests checks that a cluster agrees once its bad network heals.
+- The first share usually goes to the publisher that's furthest behind, ties go by chance, and each run of each node has its own random stream.
+- Which names a partial digest covers, and that `Node` fills its whole budget.
+- The exact sizes at which a name or a fact is refused, that a stale generation is noticed, and that damaged bytes are refused.
+- The order in which a restart's changes are reported, and what `publishers` returns.
+
+## What's checked at run time
+The build keeps guards on some lookups and arithmetic, and `stet add` counts those and three loops. The proofs above show that in `start_exchange` and `receive`, no guard fails and every loop ends. The other calls have no such proof: `set` and `delete` would panic after 2^63 changes in one run.

@@ -1,6 +1,6 @@
-// The proof that a digest never hides a gap, for a whole cluster of real nodes. `Cluster` has a
-// method for each thing that can happen, and each has to keep the type's claims, so they hold after
-// any series of them.
+// The proofs that a digest never hides a gap and that gossip never stalls, for a whole cluster of
+// real nodes. `Cluster` has a method for each thing that can happen, and each has to keep the
+// type's claims, so they hold after any series of them.
 import ./gossip { Generation, Name, Node }
 import ./core/digest { Digest, Entry }
 import ./core/replica { Replica }
