@@ -157,6 +157,15 @@ test "a name that's too long doesn't get in beside a short one" {
   expect ann.publishers() == ["ann"]
 }
 
+test "a name that's too long doesn't stop a node from learning of the others" {
+  var small = Node.new("small", 1, budget: 100), hub = Node.new("hub", 1)
+  var long = Node.new("worker-17.eu-west-1.compute.internal", 1)
+  exchange(edit hub, edit long)
+  hub.set("address", "10.0.0.1")
+  exchange(edit small, edit hub)
+  expect small.get("hub", "address") == "10.0.0.1"
+}
+
 test "the longest name that a node can list is accepted" {
   var ann = Node.new("ann", 1, budget: 61), long = Node.new("n".repeat(10), 1)
   exchange(edit ann, edit long)
