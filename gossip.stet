@@ -181,18 +181,24 @@ pub fn Node.receive(edit self, bytes: [u8]) -> Received fails Refusal {
     }
   }
 
-  // A digest changes nothing, and gets updates if its sender lacks any that it covers.
+  // A digest changes nothing, and gets updates if its sender lacks any that this node can relay.
   claim if succeeds and wire.decode(bytes) is some(:opening(peer) | :answer(peer)) {
     identical(@view, old @view)
-      and (not traffic.can_relay_view(@budget, @view)
-        or not peer.asks_for_more(@view)
+      and (not traffic.can_help(@budget, @view, peer)
         or (result.replies.first() is some(reply) and traffic.advances(reply, @view, peer)))
   }
 
-  // Nothing crosses a restart, and updates that start where the view has got to are taken.
+  // Nothing crosses a restart.
   claim if succeeds and wire.decode(bytes) is some(:updates(shares)) {
     @view.comes_from(old @view, shares)
-      and every share in shares { @view.has_used(share, old @view) }
+  }
+
+  // Updates that start where the view has got to are taken, whatever else is in the message, if
+  // this node can list their publisher.
+  claim if wire.decode(bytes) is some(:updates(shares)) {
+    every share in shares {
+      wire.budget_for_name(share.publisher) > @budget or @view.has_used(share, old @view)
+    }
   }
 
   // These two are steps in proved.stet's induction.
@@ -245,7 +251,7 @@ fn Node.digest(edit self) -> Digest { summary.summarize(@view, @budget, edit @rn
 fn Node.updates_for(edit self, peer: Digest) -> List<List<u8>> {
   claim identical(@view, old @view)
   claim every reply in result { reply.size <= @budget and traffic.is_cut_from(reply, @view) }
-  claim if traffic.can_relay_view(@budget, @view) and peer.asks_for_more(@view) {
+  claim if traffic.can_help(@budget, @view, peer) {
     result.size == 1 and traffic.advances(result[0], @view, peer)
   }
 

@@ -42,8 +42,3 @@ pub spec fn Digest.describes(self, view: View) -> Bool {
 pub spec fn Digest.position(self, publisher: Name) -> Position? {
   @entries.last_where(entry => entry.publisher == publisher)?.position
 }
-
-// The view has something that the digest's sender lacks, among the names that the digest covers.
-pub spec fn Digest.asks_for_more(self, view: View) -> Bool {
-  any name, held in view.replicas { @covers(name) and held.is_ahead_of(@position(name)) }
-}

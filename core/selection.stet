@@ -3,7 +3,7 @@
 import random { Rng }
 import ./digest { Digest }
 import ./replica { Delta, Position, Replica, Update, Version, last_version }
-import ./traffic { can_relay_view }
+import ./traffic { can_help }
 import ./view { Name, Share, View }
 import ./wire
 
@@ -41,8 +41,8 @@ pub fn select(view: View, digest: Digest, budget: Int, edit rng: Rng) -> List<Sh
     }
   }
 
-  // So it sends something if the peer lacks anything, unless that's too large for the budget.
-  claim if can_relay_view(budget, view) and digest.asks_for_more(view) { result.size > 0 }
+  // So a publisher that's too large for the budget never keeps the others from being sent.
+  claim if can_help(budget, view, digest) { result.size > 0 }
 
   // After the first, which may have won the lottery, those furthest behind come first.
   claim are_ranked(result, view)

@@ -37,6 +37,15 @@ pub spec fn advances(bytes: [u8], sender: View, peer: Digest) -> Bool {
   }
 }
 
+// The digest's sender is behind on a publisher that it covers, and that this budget can relay.
+pub spec fn can_help(budget: Int, view: View, peer: Digest) -> Bool {
+  any name, held in view.replicas {
+    peer.covers(name)
+      and held.is_ahead_of(peer.position(name))
+      and can_relay(budget, name, held.updates)
+  }
+}
+
 // A node with this budget could pass on all that's in the view.
 pub spec fn can_relay_view(budget: Int, view: View) -> Bool {
   every name, held in view.replicas { can_relay(budget, name, held.updates) }
