@@ -3,7 +3,7 @@
 ## Open questions about the spec
 - **May a deletion, or a member that has left, ever be forgotten?** The spec doesn't say, and forgetting either too early lets a slow peer bring old facts back. So a deleted key is remembered until its publisher restarts, and a publisher is remembered for good.
 - **Should those furthest behind always go first?** Then one busy publisher could keep a quiet one out of every message, though everyone should eventually learn each fact. So one message in eight, on average, starts with a publisher that's picked at random.
-- **Must nodes with different budgets agree too?** The spec doesn't say that budgets may differ, and the README says to give every node the same one. If they differ, rule 7 can fail: a node can't relay a fact that's too large for it, and it refuses any message with a name that's too long for it. A peer that knows that name keeps sending it, so the node may learn nothing more from that peer.
+- **Must nodes with different budgets agree too?** The spec doesn't say that budgets may differ, and the README says to give every node the same one. If they differ, rule 7 has two exceptions: a node can't relay a fact that's too large for it, or that publisher's later ones, and it never learns of a publisher whose name is too long for it. Peers keep sending that publisher, and if its facts fill a message, the others only get through in the one message in eight. The alternative is a new wire format, in which a digest gives its sender's budget and a fact can be split.
 - **Who numbers the restarts?** The package has no disk or clock, so the caller gives each run of a node a higher generation than the last. "Before a restart" means "in a lower generation".
 
 ## Rules that must always hold

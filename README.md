@@ -25,6 +25,7 @@ fn deliver(message: [u8], edit sender: Node, edit receiver: Node) {
     return
   }
 
+  for name in received.skipped { Log.line("{name} is too long a name for this node's budget") }
   for change in received.changes {
     if change.event is :joined { Console.print("{receiver.name()} met {change.publisher}") }
   }
@@ -42,17 +43,17 @@ In a real program, send `start_exchange()` to a random peer every second or so. 
 | `set(key, value)` | Publishes a fact. It fails with `TooLarge` unless the name, key and value fit in the budget with about 36 bytes to spare. |
 | `delete(key)` | Withdraws a fact. |
 | `start_exchange()` | Returns a message for any peer. The exchange carries updates both ways. |
-| `receive(message)` | Returns `replies` and `changes`. Each change names a publisher, and its event is `joined`, `restarted`, `set(key, value)` or `deleted(key)`. |
+| `receive(message)` | Returns `replies`, `changes` and `skipped` (see Budgets). Each change names a publisher, and its event is `joined`, `restarted`, `set(key, value)` or `deleted(key)`. |
 | `get(publisher, key)`, `facts(publisher)`, `publishers()` | Read the node's view, which includes its own facts. |
 | `position(publisher)` | Returns the generation and version that the node has reached. |
 
-`receive` fails with `malformed`, with `name_too_long` if a publisher's name doesn't fit this node's budget, or with `superseded(generation)` if the peer knows of another run that has this node's name. That can mean that the clock went back, so start a new node with a higher generation.
+`receive` fails with `malformed`, with `name_too_long` if every publisher in the message has a name that's too long for this node's budget, or with `superseded(generation)` if the peer knows of another run that has this node's name. That can mean that the clock went back, so start a new node with a higher generation.
 
 ## What to know
 - **Sharing a message.** The publisher with the most missing updates goes first, oldest update first, and the room that's left goes to the next. Overwritten updates are never sent. About one message in eight starts with a random publisher, so that a busy one can't shut out the rest.
 - **Large clusters.** A digest that doesn't fit lists a run of names, from a random one, and the exchange covers just those.
 - **Restarts.** A higher generation drops all of a publisher's earlier facts. Never use one twice, since that can't always be detected.
-- **Budgets.** Give every node the same one. A node can't relay a fact that's too large for its own, or that publisher's later updates. It also refuses a whole message that has a name that's too long for it.
+- **Budgets.** Give every node the same one. A node can't relay a fact that's too large for its own, or that publisher's later updates. Nor can it learn of a publisher whose name is too long for it. `receive` lists those in `skipped`, and takes the rest of the message. Peers keep sending them, which leaves less room for the rest.
 - **Memory.** A deleted key is remembered until its publisher restarts, and a publisher is never forgotten. To notice dead nodes, publish a heartbeat and watch its changes.
 - **Trust.** Peers are believed. On an open network, authenticate each message before `receive` sees it.
 - **Speed.** In bench/main.stet, 100 nodes with five facts each agree from nothing in 8 rounds. 1,000 nodes take 104 rounds, at about 0.2 ms an exchange. An update takes time in proportion to its publisher's keys, so two nodes with 10,000 each agree in 0.4 s, and with 50,000 in 11 s.
@@ -65,13 +66,14 @@ The proofs are about `Node`'s calls and the real bytes between them. They don't 
 - `set` and `delete` change just that key of the node's own facts, and a change takes the next version. A refused fact or message changes nothing, and no message changes the node's own facts.
 - A node never goes back to a publisher's earlier generation, and never takes an update at or below a version that it has reached. It drops an update only for a later one of the same key, or at a restart.
 - Updates from before a restart that the node knows of are ignored, and none that it held outlives the news of a restart.
+- A name that's too long for the node doesn't hold back the other publishers in a message, and is always reported.
 - Replaying the reported changes on the old view gives exactly the new one. Each `joined`, `set` and `deleted` is news, and a known publisher is reported as `restarted` just when its generation rose.
 - Every message that a node makes reads back as it was written (core/layout.stet).
 
 **For a cluster of any size** (proved.stet), after any series of starts, restarts, sets, deletes and exchanges, on a network that loses, repeats, delays and misdelivers messages. This assumes that every message was made by one of these nodes, that a name has one live node, and that its generation rises at each restart.
 - No digest claims a version while its node lacks an earlier update that's still current.
 - A node that has reached a publisher's own position has exactly that publisher's facts.
-- No message is refused, except for a name that's too long when the budgets differ.
+- No message is refused, unless the budgets differ and all its publishers' names are too long.
 - If all the nodes have had one budget, each can send any fact that it holds, and gossip never stalls: when a peer is ahead of a node on a publisher that the node's digest covers, the peer's first reply takes that node further with some publisher. That's for a node whose view hasn't changed since it made the digest.
 
 **For choosing what goes in a message** (core/selection.stet and core/summary.stet):
@@ -80,7 +82,7 @@ The proofs are about `Node`'s calls and the real bytes between them. They don't 
 - From the second share on, those furthest behind come first.
 
 ## What's only tested
-- Every node learns every fact in the end. The proof shows that each reply makes progress, but the rest depends on chance: that partial digests come to cover every name, and that a quiet publisher isn't starved. tests/cluster.tests checks that a cluster agrees once its bad network heals.
+- Every node learns every fact in the end. The proof shows that each reply makes progress, but the rest depends on chance: that partial digests come to cover every name, and that a quiet publisher isn't starved. tests/cluster.tests checks that a cluster agrees once its bad network heals, and tests/budgets.tests that nodes with different budgets learn all that can reach them.
 - The first share usually goes to the publisher that's furthest behind, ties go by chance, and each run of each node has its own random stream.
 - Which names a partial digest covers, and that `Node` fills its whole budget.
 - The exact sizes at which a name or a fact is refused, that a stale generation is noticed, and that damaged bytes are refused.

@@ -37,8 +37,9 @@ pub type Node {
   claim every method { @budget == old @budget and @view.owner == old @view.owner }
 
 pub data Received {
-  replies: List<List<u8>>,  // Send each of these back to the peer, as a message of its own.
-  changes: List<Change>,    // What happened to this node's view, in order.
+  replies: List<List<u8>>,   // Send each of these back to the peer, as a message of its own.
+  changes: List<Change>,     // What happened to this node's view, in order.
+  skipped: List<Name> = [],  // Publishers in the message whose names are too long for this node.
 }
 
 // A name or a fact is too large for the node's messages.
@@ -53,7 +54,7 @@ TooLarge is Shown {
 // Why a message was refused.
 pub type Refusal =
   | malformed
-  // It has updates from a publisher whose name is too long for this node's digests.
+  // All its updates are from publishers whose names are too long for this node's digests.
   | name_too_long(TooLarge)
   // The peer knows of another run with this node's name, and so would ignore this one's updates.
   // Stop if that's a live node. Otherwise start again with a generation above the one given here.
@@ -163,10 +164,18 @@ pub fn Node.receive(edit self, bytes: [u8]) -> Received fails Refusal {
   // A message is only refused for the reason that's given.
   claim (fails :malformed) == (wire.decode(bytes) is none)
   claim if wire.decode(bytes) is some(:updates(shares)) {
-    if shares.all(share => wire.budget_for_name(share.publisher) <= @budget) {
+    if shares.is_empty() or shares.any(share => wire.budget_for_name(share.publisher) <= @budget) {
       succeeds
     } else {
       fails :name_too_long(_)
+    }
+  }
+
+  // No publisher is skipped without a word.
+  claim if succeeds and wire.decode(bytes) is some(:updates(shares)) {
+    every name: Name {
+      result.skipped.has(name)
+        == (wire.budget_for_name(name) > @budget and shares.any(share => share.publisher == name))
     }
   }
 
@@ -224,9 +233,16 @@ pub fn Node.receive(edit self, bytes: [u8]) -> Received fails Refusal {
       changes: [],
     }
     :answer(peer) => Received { replies: @updates_for(peer), changes: [] }
-    :updates(shares) => Received { replies: [], changes: @view.apply(shares) }
+    // Peers keep sending a publisher that this node can't list, so it mustn't hold back the rest.
+    :updates(shares) => Received {
+      replies: [],
+      changes: @view.apply(shares.filter(share => @can_list(share.publisher))),
+      skipped: shares.map(share => share.publisher).filter(name => not @can_list(name)),
+    }
   }
 }
+
+fn Node.can_list(self, name: Name) -> Bool { wire.budget_for_name(name) <= @budget }
 
 fn Node.refusal(self, message: wire.Message) -> Refusal? {
   match message {
@@ -239,7 +255,7 @@ fn Node.refusal(self, message: wire.Message) -> Refusal? {
       }
     }
     :updates(shares) => {
-      needed_budget = try shares.map(share => wire.budget_for_name(share.publisher)).max()
+      needed_budget = try shares.map(share => wire.budget_for_name(share.publisher)).min()
       if needed_budget > @budget { :name_too_long(TooLarge { needed_budget }) } else { none }
     }
   }

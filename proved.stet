@@ -70,7 +70,7 @@ pub fn Cluster.start_exchange(edit self, name: Name) {
 pub fn Cluster.deliver(edit self, index: Size, name: Name) {
   require index < @sent.size and @nodes.has(name)
 
-  // No honest message is refused, unless the budgets differ and a name is too long.
+  // No honest message is refused, unless the budgets differ and its names are too long.
   claim succeeds or (@shared_budget is none and fails :name_too_long(_))
   claim every bytes in @sent[(old @sent).size..] { @hides_no_gap(@nodes[name], bytes) }
 

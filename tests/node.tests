@@ -145,7 +145,7 @@ test "a name that this node could never list is refused" {
   expect ann.publishers() == ["ann"]
 }
 
-test "a name that's too long doesn't get in beside a short one" {
+test "a name that's too long doesn't get in beside a short one, and is reported" {
   var ann = Node.new("ann", 1, budget: 60), bob = Node.new("bob", 1)
   var long = Node.new("n".repeat(10), 1)
   exchange(edit bob, edit long)
@@ -153,8 +153,13 @@ test "a name that's too long doesn't get in beside a short one" {
   // The one with a fact usually comes first in the message.
   if each(true, false) { bob.set("zone", "east") } else { long.set("zone", "east") }
   exchange(edit bob, edit long)
+  received = ann.receive(bob.receive(ann.start_exchange()).replies[0])
+  expect received.skipped == ["nnnnnnnnnn"]
+  expect ann.publishers() == ["ann", "bob"] and ann.facts("bob") == bob.facts("bob")
+
+  // Now it's all that bob has left to send.
   expect exchange(edit ann, edit bob) fails :name_too_long(TooLarge { needed_budget: 61 })
-  expect ann.publishers() == ["ann"]
+  expect ann.publishers() == ["ann", "bob"]
 }
 
 test "a name that's too long doesn't stop a node from learning of the others" {
@@ -163,6 +168,21 @@ test "a name that's too long doesn't stop a node from learning of the others" {
   exchange(edit hub, edit long)
   hub.set("address", "10.0.0.1")
   exchange(edit small, edit hub)
+  expect small.get("hub", "address") == "10.0.0.1"
+}
+
+test "a skipped publisher whose facts would fill every message doesn't shut out the others" {
+  var small = Node.new("small", 1, budget: 60), hub = Node.new("hub", 1)
+  var long = Node.new("n".repeat(10), 1)
+  for key in 0..300 { long.set("{key}", "") }
+  for _ in 0..3 { exchange(edit hub, edit long) }
+  hub.set("address", "10.0.0.1")
+  for _ in 0..200 {
+    _ = small.receive(hub.receive(small.start_exchange()).replies[0]) catch :name_too_long(_) {
+      continue
+    }
+  }
+
   expect small.get("hub", "address") == "10.0.0.1"
 }
 
