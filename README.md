@@ -63,6 +63,7 @@ The proofs are about `Node`'s calls and the real bytes between them. They don't 
 
 **For one node, whatever bytes it receives** (gossip.stet):
 - No message from `start_exchange` or `receive` has more bytes than the budget. Both calls always end, and never panic.
+- An exchange ends after at most four messages: two digests, and one message of updates for each.
 - `set` and `delete` change just that key of the node's own facts, and a change takes the next version. A refused fact or message changes nothing, and no message changes the node's own facts.
 - A node never goes back to a publisher's earlier generation, and never takes an update at or below a version that it has reached. It drops an update only for a later one of the same key, or at a restart.
 - Updates from before a restart that the node knows of are ignored, and none that it held outlives the news of a restart.

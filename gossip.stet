@@ -183,6 +183,17 @@ pub fn Node.receive(edit self, bytes: [u8]) -> Received fails Refusal {
     succeeds or (fails :superseded(generation) and @is_superseded(peer, generation))
   }
 
+  // An exchange ends: a digest gets at most one message of updates, and updates get no reply.
+  claim if succeeds {
+    match wire.decode(bytes) {
+      some(:opening(_)) => result.replies.size == 1
+        or (result.replies.size == 2 and traffic.is_updates(result.replies[0]))
+      some(:answer(_)) => result.replies.size <= 1
+        and every reply in result.replies { traffic.is_updates(reply) }
+      else => result.replies.is_empty()
+    }
+  }
+
   // An opening is answered with a digest, after any updates.
   claim if succeeds and wire.decode(bytes) is some(:opening(_)) {
     result.replies.last() is some(reply) and any digest: Digest {
@@ -266,6 +277,7 @@ fn Node.digest(edit self) -> Digest { summary.summarize(@view, @budget, edit @rn
 // Returns one message, or none at all if there's nothing to tell the peer.
 fn Node.updates_for(edit self, peer: Digest) -> List<List<u8>> {
   claim identical(@view, old @view)
+  claim result.size <= 1 and every reply in result { traffic.is_updates(reply) }
   claim every reply in result { reply.size <= @budget and traffic.is_cut_from(reply, @view) }
   claim if traffic.can_help(@budget, @view, peer) {
     result.size == 1 and traffic.advances(result[0], @view, peer)

@@ -26,6 +26,10 @@ pub spec fn follows(bytes: [u8], name: Name, source: Replica) -> Bool {
   }
 }
 
+pub spec fn is_updates(bytes: [u8]) -> Bool {
+  any shares: List<Share> { wire.spells(bytes, :updates(shares)) }
+}
+
 // The bytes are a message with some updates, each share of which takes the digest's sender further.
 pub spec fn advances(bytes: [u8], sender: View, peer: Digest) -> Bool {
   any shares: List<Share> {
