@@ -47,7 +47,7 @@ In a real program, send `start_exchange()` to a random peer every second or so. 
 | `get(publisher, key)`, `facts(publisher)`, `publishers()` | Read the node's view, which includes its own facts. |
 | `position(publisher)` | Returns the generation and version that the node has reached. |
 
-`receive` fails with `malformed`, with `name_too_long` if every publisher in the message has a name that's too long for this node's budget, or with `superseded(generation)` if the peer knows of another run that has this node's name. That can mean that the clock went back, so start a new node with a higher generation.
+`receive` fails with `malformed`, with `name_too_long` if every publisher in the message has a name that's too long for this node's budget, or with `superseded(generation)` if the peer's digest shows a run with this node's name that has got further than this one. That can mean that the clock went back, so start a new node with a higher generation.
 
 ## What to know
 - **Sharing a message.** The publisher with the most missing updates goes first, oldest update first, and the room that's left goes to the next. Overwritten updates are never sent. About one message in eight starts with a random publisher, so that a busy one can't shut out the rest.
@@ -68,6 +68,7 @@ The proofs are about `Node`'s calls and the real bytes between them. They don't 
 - A node never goes back to a publisher's earlier generation, and never takes an update at or below a version that it has reached. It drops an update only for a later one of the same key, or at a restart.
 - Updates from before a restart that the node knows of are ignored, and none that it held outlives the news of a restart.
 - A name that's too long for the node doesn't hold back the other publishers in a message, and is always reported.
+- A digest is refused as `superseded` just when it shows this node's name further on than this node is.
 - Replaying the reported changes on the old view gives exactly the new one. Each `joined`, `set` and `deleted` is news, and a known publisher is reported as `restarted` just when its generation rose.
 - Every message that a node makes reads back as it was written (core/layout.stet).
 
@@ -86,7 +87,7 @@ The proofs are about `Node`'s calls and the real bytes between them. They don't 
 - Every node learns every fact in the end. The proof shows that each reply makes progress, but the rest depends on chance: that partial digests come to cover every name, and that a quiet publisher isn't starved. tests/cluster.tests checks that a cluster agrees once its bad network heals, and tests/budgets.tests that nodes with different budgets learn all that can reach them.
 - The first share usually goes to the publisher that's furthest behind, ties go by chance, and each run of each node has its own random stream.
 - Which names a partial digest covers, and that `Node` fills its whole budget.
-- The exact sizes at which a name or a fact is refused, that a stale generation is noticed, and that damaged bytes are refused.
+- The exact sizes at which a name or a fact is refused, and that damaged bytes are refused.
 - The order in which a restart's changes are reported, and what `publishers` returns.
 
 ## What's checked at run time

@@ -161,7 +161,7 @@ pub fn Node.receive(edit self, bytes: [u8]) -> Received fails Refusal {
     every reply in result.replies { traffic.is_cut_from(reply, @view) }
   }
 
-  // A message is only refused for the reason that's given.
+  // A message is refused just when there's a reason, and for the reason that's given.
   claim (fails :malformed) == (wire.decode(bytes) is none)
   claim if wire.decode(bytes) is some(:updates(shares)) {
     if shares.is_empty() or shares.any(share => wire.budget_for_name(share.publisher) <= @budget) {
@@ -180,7 +180,11 @@ pub fn Node.receive(edit self, bytes: [u8]) -> Received fails Refusal {
   }
 
   claim if wire.decode(bytes) is some(:opening(peer) | :answer(peer)) {
-    succeeds or (fails :superseded(generation) and @is_superseded(peer, generation))
+    if any generation: Generation { @is_superseded(peer, generation) } {
+      fails :superseded(generation) and @is_superseded(peer, generation)
+    } else {
+      succeeds
+    }
   }
 
   // An exchange ends: a digest gets at most one message of updates, and updates get no reply.
@@ -258,12 +262,11 @@ fn Node.can_list(self, name: Name) -> Bool { wire.budget_for_name(name) <= @budg
 fn Node.refusal(self, message: wire.Message) -> Refusal? {
   match message {
     :opening(peer) | :answer(peer) => {
-      entry = try peer.entries.first_where(entry => entry.publisher == @view.owner)
-      if entry.position > @view.own().position() {
-        :superseded(entry.position.generation)
-      } else {
-        none
-      }
+      entry = try peer.entries.first_where(entry => {
+        entry.publisher == @view.owner and entry.position > @view.own().position()
+      })
+
+      :superseded(entry.position.generation)
     }
     :updates(shares) => {
       needed_budget = try shares.map(share => wire.budget_for_name(share.publisher)).min()
