@@ -217,8 +217,8 @@ pub fn Node.receive(edit self, bytes: [u8]) -> Received fails Refusal {
     @view.comes_from(old @view, shares)
   }
 
-  // Updates that start where the view has got to are taken, whatever else is in the message, if
-  // this node can list their publisher.
+  // News of a restart is taken, and so are all updates that start where the view has got to,
+  // whatever else is in the message, if this node can list their publisher.
   claim if wire.decode(bytes) is some(:updates(shares)) {
     every share in shares {
       wire.budget_for_name(share.publisher) > @budget or @view.has_used(share, old @view)

@@ -1,6 +1,6 @@
 // All that one node knows: its own facts, and a replica of each other publisher's.
 import ./mirror
-import ./replica { Delta, Event, Generation, Position, Replica, Update }
+import ./replica { Delta, Event, Generation, Position, Replica, Update, last_version }
 
 // Identifies a node, and stays the same when it restarts.
 pub type Name = Text where not it.is_empty()
@@ -123,12 +123,19 @@ pub spec fn View.is_ahead_of(self, before: View, name: Name) -> Bool {
   @replicas.get(name) is some(held) and held.is_ahead_of(before.position(name))
 }
 
-// If the share started just where `before` had got to with another node, this has got further.
+// This has reached the generation of another node's share. If the share started just where `before`
+// had got to, this has got further, and has taken all of it.
 pub spec fn View.has_used(self, share: Share, before: View) -> Bool {
-  share.publisher == before.owner
-    or not share.delta.is_well_formed()
-    or not share.delta.advances(before.position(share.publisher))
-    or @is_ahead_of(before, share.publisher)
+  if share.publisher == before.owner { return true }
+  held = @replicas.get(share.publisher) else return false
+  delta = share.delta
+  held.generation >= delta.generation
+    and if delta.is_well_formed() and delta.advances(before.position(share.publisher)) {
+      @is_ahead_of(before, share.publisher)
+        and (held.generation > delta.generation or held.version() >= last_version(delta.updates))
+    } else {
+      true
+    }
 }
 
 // Each publisher's generation and each update that's held in it comes from `before` or from a
