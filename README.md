@@ -82,7 +82,7 @@ The proofs are about `Node`'s calls and the real bytes between them. They don't 
 **For choosing what goes in a message** (core/selection.stet and core/summary.stet):
 - Each publisher's share starts just where the peer's digest says that it has got to, skips nothing that the sender holds, and is news to that peer.
 - A covered publisher's next update is only left out if it doesn't fit in the room that's left. A digest lists every known name that it covers.
-- From the second share on, those furthest behind come first.
+- From the second share on, those furthest behind come first, and no share takes room that a publisher who's further behind could have used.
 
 ## What's only tested
 - Every node learns every fact in the end. The proof shows that each reply makes progress, but the rest depends on chance: that partial digests come to cover every name, and that a quiet publisher isn't starved. tests/cluster.tests checks that a cluster agrees once its bad network heals, and tests/budgets.tests that nodes with different budgets learn all that can reach them.

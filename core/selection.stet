@@ -47,6 +47,18 @@ pub fn select(view: View, digest: Digest, budget: Int, edit rng: Rng) -> List<Sh
   // After the first, which may have won the lottery, those furthest behind come first.
   claim are_ranked(result, view)
 
+  // Nor do those shares take room that a publisher who's further behind could have used.
+  claim every name, held in view.replicas {
+    if digest.covers(name) and held.is_ahead_of(digest.position(name)) {
+      had_its_turn(
+        result,
+        view,
+        lag_of(name, held, digest.position(name)),
+        budget - wire.empty_updates_size,
+      )
+    }
+  }
+
   var lags = find_lags(view, digest)
   rank(edit lags, edit rng)
   fill(view, lags, budget - wire.empty_updates_size)
@@ -104,6 +116,7 @@ fn fill(view: View, lags: [Lag], room: Int) -> List<Share> {
   claim every share in result { share.is_cut_from(view) }
   claim result.sum(wire.share_size) <= room
   claim are_ranked(result, view)
+  claim every lag in lags { had_its_turn(result, view, lag, room) }
   claim every share in result {
     any lag in lags { share_answers(share, lag) }
   }
@@ -120,6 +133,7 @@ fn fill(view: View, lags: [Lag], room: Int) -> List<Share> {
       view.replicas.get(done.publisher) is some(held) and is_served(shares, held, done, left)
     }
 
+    invariant every other in lags { had_its_turn(shares, view, other, room) }
     invariant shares.size <= index and are_ranked(shares, view)
     invariant every i in 1..shares.size {
       every later in lags[index..] { share_backlog(view, shares[i]) >= later.missing_updates }
@@ -207,6 +221,15 @@ spec fn is_served(shares: [Share], held: Replica, lag: Lag, room: Int) -> Bool {
   not could_start(held, lag, room) or any share in shares {
     share.publisher == lag.publisher
       and not next_fits(held, max(lag.after, last_version(share.delta.updates)), room)
+  }
+}
+
+// It was served before each share that's less far behind, apart from the first.
+spec fn had_its_turn(shares: [Share], view: View, lag: Lag, room: Int) -> Bool {
+  held = view.replicas.get(lag.publisher) else return true
+  every i in 1..shares.size {
+    share_backlog(view, shares[i]) >= lag.missing_updates
+      or is_served(shares[..i], held, lag, room - shares[..i].sum(wire.share_size))
   }
 }
 
