@@ -63,6 +63,7 @@ The proofs are about `Node`'s calls and the real bytes between them. They don't 
 
 **For one node, whatever bytes it receives** (gossip.stet):
 - No message from `start_exchange` or `receive` has more bytes than the budget. Both calls always end, and never panic.
+- Each of its digests covers every name, or else lists at least two and covers every name from each to the next.
 - An exchange ends after at most four messages: two digests, and one message of updates for each.
 - `set` and `delete` change just that key of the node's own facts, and a change takes the next version. A refused fact or message changes nothing, and no message changes the node's own facts.
 - A node never goes back to a publisher's earlier generation, and never takes an update at or below a version that it has reached. It drops an update only for a later one of the same key, or at a restart.
@@ -87,7 +88,7 @@ The proofs are about `Node`'s calls and the real bytes between them. They don't 
 ## What's only tested
 - Every node learns every fact in the end. The proof shows that each reply makes progress, but the rest depends on chance: that partial digests come to cover every name, and that a quiet publisher isn't starved. tests/cluster.tests checks that a cluster agrees once its bad network heals, and tests/budgets.tests that nodes with different budgets learn all that can reach them.
 - The first share usually goes to the publisher that's furthest behind, ties go by chance, and each run of each node has its own random stream.
-- Which names a partial digest covers, and that `Node` fills its whole budget.
+- That a partial digest starts at a random name, and that `Node` fills its whole budget.
 - The exact sizes at which a name or a fact is refused, and that damaged bytes are refused.
 - The order in which a restart's changes are reported, and what `publishers` returns.
 

@@ -138,7 +138,7 @@ pub fn Node.start_exchange(edit self) -> List<u8> {
   claim result.size <= @budget
   claim identical(@view, old @view)
   claim any digest: Digest {
-    wire.spells(result, :opening(digest)) and digest.describes(@view)
+    wire.spells(result, :opening(digest)) and digest.describes(@view) and digest.asks_enough()
   }
 
   wire.encode(:opening(@digest()))
@@ -201,7 +201,7 @@ pub fn Node.receive(edit self, bytes: [u8]) -> Received fails Refusal {
   // An opening is answered with a digest, after any updates.
   claim if succeeds and wire.decode(bytes) is some(:opening(_)) {
     result.replies.last() is some(reply) and any digest: Digest {
-      wire.spells(reply, :answer(digest)) and digest.describes(@view)
+      wire.spells(reply, :answer(digest)) and digest.describes(@view) and digest.asks_enough()
     }
   }
 

@@ -38,6 +38,21 @@ pub spec fn Digest.describes(self, view: View) -> Bool {
     }
 }
 
+// It covers every name. Or else it lists at least two, and covers every name from each to the next,
+// even where that wraps around.
+pub spec fn Digest.asks_enough(self) -> Bool {
+  if not @is_partial {
+    return every name: Name { @covers(name) }
+  }
+
+  @entries.size >= 2 and every i in 1..@entries.size {
+    (from, to) = (@entries[i - 1].publisher, @entries[i].publisher)
+    from != to and every name: Name {
+      if from <= name <= to or (to < from and (name >= from or name <= to)) { @covers(name) }
+    }
+  }
+}
+
 // Where the digest says that its sender is with a publisher.
 pub spec fn Digest.position(self, publisher: Name) -> Position? {
   @entries.last_where(entry => entry.publisher == publisher)?.position

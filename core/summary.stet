@@ -12,6 +12,10 @@ pub fn summarize(view: View, budget: Int, edit rng: Rng) -> Digest {
   claim result.describes(view)
   claim wire.digest_size(result) <= budget
 
+  claim if every name, _ in view.replicas { wire.budget_for_name(name) <= budget } {
+    result.asks_enough()
+  }
+
   // It only stops at an entry that doesn't fit.
   claim if result.is_partial {
     any name, held in view.replicas {
