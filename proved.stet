@@ -61,6 +61,7 @@ pub fn Cluster.delete(edit self, name: Name, key: Str) {
 
 pub fn Cluster.start_exchange(edit self, name: Name) {
   require @nodes.has(name)
+  claim @sent.size == old @sent.size + 1
   claim every bytes in @sent[(old @sent).size..] { @hides_no_gap(@nodes[name], bytes) }
 
   @sent.push(@nodes[name].start_exchange())
@@ -72,6 +73,10 @@ pub fn Cluster.deliver(edit self, index: Size, name: Name) {
 
   // No honest message is refused, unless the budgets differ and its names are too long.
   claim succeeds or (@shared_budget is none and fails :name_too_long(_))
+  claim if succeeds and wire.decode(old @sent[index]) is some(:opening(_)) {
+    @sent.size > old @sent.size
+  }
+
   claim every bytes in @sent[(old @sent).size..] { @hides_no_gap(@nodes[name], bytes) }
 
   replies = @nodes[name].receive(@sent[index]).replies
