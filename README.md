@@ -39,7 +39,7 @@ In a real program, send `start_exchange()` to a random peer every second or so. 
 
 | Call | What it does |
 |-|-|
-| `Node.new(name, generation, budget)` | Starts a node. The budget is 1200 bytes by default, and needs at least 41 plus twice the name's size. |
+| `Node.new(name, generation, budget)` | Starts a node. The budget is 1200 bytes by default, and needs about 41 plus twice the name's size. |
 | `set(key, value)` | Publishes a fact. It fails with `TooLarge` unless the name, key and value fit in the budget with about 36 bytes to spare. |
 | `delete(key)` | Withdraws a fact. |
 | `start_exchange()` | Returns a message for any peer. The exchange carries updates both ways. |
@@ -52,7 +52,7 @@ In a real program, send `start_exchange()` to a random peer every second or so. 
 ## What to know
 - **Sharing a message.** The publisher with the most missing updates goes first, oldest update first, and the room that's left goes to the next. Overwritten updates are never sent. About one message in eight starts with a random publisher, so that a busy one can't shut out the rest.
 - **Large clusters.** A digest that doesn't fit lists a run of names, from a random one, and the exchange covers just those.
-- **Restarts.** A higher generation drops all of a publisher's earlier facts. Never use one twice, since that can't always be detected.
+- **Restarts.** A higher generation drops all of a publisher's earlier facts. Never use one twice, since that can't always be detected. Using two copies of one `Node` does just that, so pass it with `edit`, and use only the stored one once it's in a list or a record.
 - **Budgets.** Give every node the same one. A node can't relay a fact that's too large for its own, or that publisher's later updates. Nor can it learn of a publisher whose name is too long for it. `receive` lists those in `skipped`, and takes the rest of the message. Peers keep sending them, which leaves less room for the rest.
 - **Memory.** A deleted key is remembered until its publisher restarts, and a publisher is never forgotten. To notice dead nodes, publish a heartbeat and watch its changes.
 - **Trust.** Peers are believed. On an open network, authenticate each message before `receive` sees it.
