@@ -67,7 +67,7 @@ The proofs are about `Node`'s calls and the real bytes between them. They don't 
 - An exchange ends after at most four messages: two digests, and one message of updates for each.
 - `set` and `delete` change just that key of the node's own facts, and a change takes the next version. A refused fact or message changes nothing, and no message changes the node's own facts.
 - A node never goes back to a publisher's earlier generation, and never takes an update at or below a version that it has reached. It drops an update only for a later one of the same key, or at a restart.
-- If a publisher's updates start just where the node has got to, it takes them to their end.
+- If another publisher's updates start just where the node has got to, it takes them to their end, unless that name is too long for it or the same message has a later restart.
 - Updates from before a restart that the node knows of are ignored, and none that it held outlives the news of a restart.
 - A name that's too long for the node doesn't hold back the other publishers in a message, and is always reported.
 - A digest is refused as `superseded` just when it shows this node's name further on than this node is.
