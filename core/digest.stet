@@ -1,12 +1,18 @@
-// A digest says how far a node has got with each publisher.
-import ./replica { Position }
+// A digest says how far a node has got with each publisher, and the latest heartbeat that it holds.
+import ./pulse { Heartbeat }
+import ./replica { Position, Replica }
 import ./view { Name, View }
 
-pub data Entry { publisher: Name, position: Position }
+pub data Entry { publisher: Name, position: Position, heartbeat: Heartbeat = 0 }
+
+pub fn entry_for(publisher: Name, held: Replica) -> Entry {
+  Entry { publisher, position: held.position(), heartbeat: held.pulse.heartbeat }
+}
 
 // If a node's entries don't all fit in a message, it sends a partial digest. That's an unbroken run
-// of them in order of name, which may wrap around from the last name to the first.
-pub data Digest { entries: List<Entry>, is_partial: Bool }
+// of them in order of name, which may wrap around from the last name to the first. That may leave
+// out the node's own entry, so `sender` always has it.
+pub data Digest { sender: Entry, entries: List<Entry>, is_partial: Bool }
 
 // Whether the digest would list this publisher, if its sender had heard of it. That's how a
 // publisher that the sender lacks is told from one that it had no room for.
@@ -28,9 +34,10 @@ pub fn Digest.positions(self) -> Map<Name, Position> {
 // Each entry says just how far the view has got. Nor is a name left out that's covered and known,
 // so a peer never sends what's already held.
 pub spec fn Digest.describes(self, view: View) -> Bool {
-  (every entry in @entries {
-    view.replicas.get(entry.publisher) is some(held) and entry.position == held.position()
-  })
+  @sender == entry_for(view.owner, view.own())
+    and (every entry in @entries {
+      view.replicas.get(entry.publisher) is some(held) and entry == entry_for(entry.publisher, held)
+    })
     and every name, _ in view.replicas {
       if @covers(name) {
         any entry in @entries { entry.publisher == name }

@@ -2,7 +2,8 @@ const names: List<Name> = ["a", "b", "c", "d", "e"]
 
 fn covered(listed: List<Name>, is_partial: Bool) -> List<Name> {
   position = Position { generation: 1, version: 1 }
-  digest = Digest { entries: listed.map(publisher => Entry { publisher, position }), is_partial }
+  entries = listed.map(publisher => Entry { publisher, position })
+  digest = Digest { sender: Entry { publisher: "a", position }, entries, is_partial }
   names.filter(name => digest.covers(name))
 }
 

@@ -11,7 +11,7 @@ pub spec fn message_bytes(message: Message) -> List<u8> {
 }
 
 spec fn digest_bytes(digest: Digest) -> List<u8> {
-  flag_bytes(digest.is_partial) + entries_bytes(digest.entries)
+  flag_bytes(digest.is_partial) + entry_bytes(digest.sender) + entries_bytes(digest.entries)
 }
 
 spec fn entries_bytes(entries: [Entry]) -> List<u8> {
@@ -24,6 +24,7 @@ spec fn entry_bytes(entry: Entry) -> List<u8> {
   text_bytes(entry.publisher)
     + leb128.encoding(entry.position.generation)
     + leb128.encoding(entry.position.version)
+    + leb128.encoding(entry.heartbeat)
 }
 
 spec fn shares_bytes(shares: [Share]) -> List<u8> { shares.flat_map(share_bytes) + [end_of_list] }
@@ -34,6 +35,7 @@ spec fn share_bytes(share: Share) -> List<u8> {
   text_bytes(share.publisher)
     + leb128.encoding(share.delta.generation)
     + leb128.encoding(share.delta.after)
+    + leb128.encoding(share.heartbeat)
     + updates_bytes(share.delta.updates)
 }
 

@@ -1,5 +1,6 @@
 // What one node holds of one publisher's facts. A publisher keeps its own facts in the same way.
 import ./mirror
+import ./pulse { Pulse }
 
 // Numbers a publisher's runs. Each restart has a higher one.
 pub type Generation = Int where it >= 0
@@ -28,7 +29,11 @@ pub type Event =
 
 // Holds the latest known update of each key, oldest first. An overwritten update is dropped, so it
 // can't be sent. A deletion is kept, since a peer may still hold the value.
-pub type Replica { pub readonly generation: Generation, pub readonly updates: List<Update> }
+pub type Replica {
+  pub readonly generation: Generation,
+  pub readonly updates: List<Update>,
+  pub pulse: Pulse = Pulse {},
+}
   claim is_ascending(@updates)
   claim every update in @updates { 0 < update.version <= last_version(@updates) }
   claim every i in 0..@updates.size {

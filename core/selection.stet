@@ -158,7 +158,8 @@ fn fit_share(held: Replica, lag: Lag, edit room: Int) -> Share? {
 
   claim 0 <= room == old room - if result is some(share) { wire.share_size(share) } else { 0 }
 
-  var left = room - wire.empty_share_size(lag.publisher, held.generation, lag.after)
+  heartbeat = held.pulse.heartbeat
+  var left = room - wire.empty_share_size(lag.publisher, held.generation, lag.after, heartbeat)
   if left < 0 { return none }
 
   updates = fit_updates(held.updates_after(lag.after), edit left)
@@ -166,7 +167,7 @@ fn fit_share(held: Replica, lag: Lag, edit room: Int) -> Share? {
 
   room = left
   delta = Delta { generation: held.generation, after: lag.after, updates }
-  Share { publisher: lag.publisher, delta }
+  Share { publisher: lag.publisher, delta, heartbeat }
 }
 
 // Stops at the first update that doesn't fit. A later one might, but would leave a gap.
@@ -235,7 +236,8 @@ spec fn had_its_turn(shares: [Share], view: View, lag: Lag, room: Int) -> Bool {
 
 // Whether there's room for the smallest share that would be news to the peer.
 spec fn could_start(held: Replica, lag: Lag, room: Int) -> Bool {
-  left = room - wire.empty_share_size(lag.publisher, held.generation, lag.after)
+  left =
+    room - wire.empty_share_size(lag.publisher, held.generation, lag.after, held.pulse.heartbeat)
   if lag.lacks_generation { left >= 0 } else { next_fits(held, lag.after, left) }
 }
 

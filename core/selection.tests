@@ -1,7 +1,7 @@
 import ./digest { Entry }
 
-// Here a message takes 2 bytes, each share 5 more, and each update 6.
-fn budget_for(shares: Int, updates: Int) -> Int { 2 + 5 * shares + 6 * updates }
+// Here a message takes 2 bytes, each share 6 more, and each update 6.
+fn budget_for(shares: Int, updates: Int) -> Int { 2 + 6 * shares + 6 * updates }
 
 // The view of "z", in which each of these publishers has that many facts, in generation 1.
 fn view_of(fact_counts: [(Name, Int)]) -> View {
@@ -21,7 +21,7 @@ fn entry(publisher: Name, version: Version, generation: Int = 1) -> Entry {
 
 // The digest of a peer that has heard of "z".
 fn digest_of(entries: List<Entry>) -> Digest {
-  Digest { entries: entries + [entry("z", 0)], is_partial: false }
+  Digest { sender: entry("y", 0), entries: entries + [entry("z", 0)], is_partial: false }
 }
 
 fn summary(shares: [Share]) -> Text {
@@ -57,7 +57,8 @@ test "overwritten updates aren't sent, and don't count as being behind" {
 
   // It's the same for a peer that hasn't heard of "z", or of its restart.
   entries: List<Entry> = each([], [entry("z", 7, generation: 0)])
-  expect usual_selection(known, Digest { entries, is_partial: false }) == "a[1, 2] z[100]"
+  expect usual_selection(known, Digest { sender: entry("y", 0), entries, is_partial: false })
+    == "a[1, 2] z[100]"
 }
 
 test "a peer on an earlier generation gets everything, and one on a later gets nothing" {
@@ -75,7 +76,7 @@ test "a start or a restart is sent even if it has no facts" {
 
 test "a partial digest gets updates only for the names that it covers" {
   known = view_of([("a", 1), ("b", 1), ("c", 2), ("d", 1), ("e", 1)])
-  peer = Digest { entries: [entry("b", 0), entry("d", 1)], is_partial: true }
+  peer = Digest { sender: entry("y", 0), entries: [entry("b", 0), entry("d", 1)], is_partial: true }
   expect usual_selection(known, peer) == "c[1, 2] b[1]"
 }
 

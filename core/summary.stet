@@ -1,6 +1,6 @@
 // Makes a digest of a view that fits in a message.
 import random { Rng }
-import ./digest { Digest, Entry }
+import ./digest { Digest, Entry, entry_for }
 import ./view { View }
 import ./wire
 
@@ -8,7 +8,7 @@ import ./wire
 // could fall into step with the caller's choice of peers, so that some peer was never asked about
 // some name.
 pub fn summarize(view: View, budget: Int, edit rng: Rng) -> Digest {
-  require budget >= wire.empty_digest_size
+  require budget >= wire.empty_digest_size(entry_for(view.owner, view.own()))
   claim result.describes(view)
   claim wire.digest_size(result) <= budget
 
@@ -19,9 +19,7 @@ pub fn summarize(view: View, budget: Int, edit rng: Rng) -> Digest {
   // It only stops at an entry that doesn't fit.
   claim if result.is_partial {
     any name, held in view.replicas {
-      wire.digest_size(result)
-          + wire.entry_size(Entry { publisher: name, position: held.position() })
-        > budget
+      wire.digest_size(result) + wire.entry_size(entry_for(name, held)) > budget
     }
   }
 
@@ -32,9 +30,10 @@ pub fn summarize(view: View, budget: Int, edit rng: Rng) -> Digest {
 
   prove every name, _ in view.replicas { names.has(name) }
   start = rng.below(names.size)
-  var entries = List<Entry>(), left = budget - wire.empty_digest_size
+  sender = entry_for(view.owner, view.own())
+  var entries = List<Entry>(), left = budget - wire.empty_digest_size(sender)
   for offset in 0..names.size {
-    invariant 0 <= left == budget - wire.empty_digest_size - entries.sum(wire.entry_size)
+    invariant 0 <= left == budget - wire.empty_digest_size(sender) - entries.sum(wire.entry_size)
     invariant entries.size == offset
     invariant every i in 0..offset { entries[i].publisher == names[rotated(start, i, names.size)] }
     invariant every i in 0..names.size {
@@ -44,13 +43,13 @@ pub fn summarize(view: View, budget: Int, edit rng: Rng) -> Digest {
     }
 
     publisher = names[(start + offset) % names.size]
-    entry = Entry { publisher, position: view.replicas[publisher].position() }
+    entry = entry_for(publisher, view.replicas[publisher])
     left -= wire.entry_size(entry)
-    if left < 0 { return Digest { entries, is_partial: true } }
+    if left < 0 { return Digest { sender, entries, is_partial: true } }
     entries.push(entry)
   }
 
-  Digest { entries, is_partial: false }
+  Digest { sender, entries, is_partial: false }
 }
 
 spec fn rotated(start: Int, offset: Int, size: Int) -> Int {

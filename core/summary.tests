@@ -1,8 +1,8 @@
 import ./replica { Delta, Position }
 import ./view { Name, Share }
 
-// Here a digest takes 3 bytes, and each entry 4 more.
-fn budget_for(entries: Int) -> Int { 3 + 4 * entries }
+// Here a digest takes 8 bytes, and each entry 5 more.
+fn budget_for(entries: Int) -> Int { 8 + 5 * entries }
 
 fn view_of_four() -> View {
   var known = View.new("f", 7)
@@ -27,7 +27,7 @@ test "a partial digest lists just the known names that it covers" (seed: u8) {
   var rng = random.new(seed)
   known = view_of_four()
   partial = summarize(known, budget_for(4) - 1, edit rng)
-  expect partial.is_partial and partial.entries.size == 3
+  expect partial.is_partial and partial.entries.size == 3 and partial.sender.publisher == "f"
   for name, _ in known.replicas {
     expect partial.covers(name) == partial.entries.any(entry => entry.publisher == name)
   }

@@ -1,5 +1,6 @@
 // All that one node knows: its own facts, and a replica of each other publisher's.
 import ./mirror
+import ./pulse { Heartbeat }
 import ./replica { Delta, Event, Generation, Position, Replica, Update, last_version }
 
 // Identifies a node, and stays the same when it restarts.
@@ -7,8 +8,9 @@ pub type Name = Text where not it.is_empty()
 
 pub data Change { publisher: Name, event: Event }
 
-// One publisher's part of a message.
-pub data Share { publisher: Name, delta: Delta }
+// One publisher's part of a message. Without the heartbeat, a node that had just learned of a run
+// would take any of its old heartbeats for a new one.
+pub data Share { publisher: Name, delta: Delta, heartbeat: Heartbeat = 0 }
 
 pub type View { pub readonly owner: Name, pub readonly replicas: Map<Name, Replica> }
   claim @replicas.has(@owner)
@@ -176,7 +178,9 @@ pub spec fn all_follow(shares: [Share], name: Name, source: Replica) -> Bool {
 }
 
 pub spec fn Share.is_cut_from(self, sender: View) -> Bool {
-  sender.replicas.get(@publisher) is some(held) and @delta.is_cut_from(held)
+  sender.replicas.get(@publisher) is some(held)
+    and @delta.is_cut_from(held)
+    and @heartbeat == held.pulse.heartbeat
 }
 
 proof fn publishing_or_restarting_leaves_no_gap(

@@ -1,9 +1,10 @@
 // The bytes of a message, and the exact size of each part, so that one can be filled to its budget.
 //
-//     message = 1 digest | 2 digest | 3 share* 0
-//     digest  = is_partial entry* 0
-//     entry   = name generation version
-//     share   = name generation after update* 0
+//     message = 4 digest | 5 digest | 6 share* 0
+//     digest  = is_partial sender entry* 0
+//     sender  = entry
+//     entry   = name generation version heartbeat
+//     share   = name generation after heartbeat update* 0
 //     update  = version key (0 | 1 value)
 //
 // A number is a LEB128 varint, and a text is its size and then its UTF-8. No name is empty and no
@@ -11,6 +12,7 @@
 import cursor { Cursor }
 import leb128
 import ./digest { Digest, Entry }
+import ./pulse { Heartbeat }
 import ./replica { Delta, Generation, Position, Update, Version }
 import ./view { Name, Share }
 
@@ -20,34 +22,37 @@ part layout
 // comes back as an `answer`, which asks only for updates.
 pub type Message = opening(Digest) | answer(Digest) | updates(List<Share>)
 
-const opening_tag: u8 = 1
-const answer_tag: u8 = 2
-const updates_tag: u8 = 3
+// The format without heartbeats used 1 to 3, and mustn't be misread as this one.
+const opening_tag: u8 = 4
+const answer_tag: u8 = 5
+const updates_tag: u8 = 6
 const end_of_list: u8 = 0
 
-// The size of a message with no entries, and of one with no shares.
-pub const empty_digest_size = 3
+// A digest's tag, its flag and the end of its list.
+const digest_frame_size = 3
+
+// The size of a message with no shares.
 pub const empty_updates_size = 2
 
 const max_number_size = 9
 
-// The least budget with which a node can list a name. A partial digest needs room for two entries,
-// or it could never cover the unknown names between them.
+// The least budget with which a node can list a name. A partial digest needs room for two entries
+// besides its sender's, or it could never cover the unknown names between them.
 pub fn budget_for_name(name: Name) -> Int {
-  empty_digest_size + 2 * (text_size(name) + 2 * max_number_size)
+  digest_frame_size + 3 * (text_size(name) + 3 * max_number_size)
 }
 
 // The least budget with which a fact, or its deletion, can be sent at any generation and version.
 pub fn budget_for_fact(publisher: Name, key: Str, value: Str) -> Int {
   largest = Int.max_value()
-  header_size = empty_share_size(publisher, generation: largest, after: largest)
+  header_size = empty_share_size(publisher, generation: largest, after: largest, heartbeat: largest)
   empty_updates_size + header_size + update_size(Update { version: largest, key, value })
 }
 
 // Whether a message with this budget has room for the update, however large its numbers are.
 pub spec fn can_send(budget: Int, publisher: Name, update: Update) -> Bool {
   largest = Int.max_value()
-  header_size = empty_share_size(publisher, generation: largest, after: largest)
+  header_size = empty_share_size(publisher, generation: largest, after: largest, heartbeat: largest)
   empty_updates_size + header_size + update_size(Update { ..update, version: largest }) <= budget
 }
 
@@ -59,24 +64,33 @@ pub spec fn message_size(message: Message) -> Int {
 }
 
 pub spec fn digest_size(digest: Digest) -> Int {
-  empty_digest_size + digest.entries.sum(entry_size)
+  empty_digest_size(digest.sender) + digest.entries.sum(entry_size)
 }
 
 pub spec fn updates_size(shares: [Share]) -> Int { empty_updates_size + shares.sum(share_size) }
 
 pub spec fn share_size(share: Share) -> Int {
   delta = share.delta
-  empty_share_size(share.publisher, delta.generation, delta.after) + delta.updates.sum(update_size)
+  empty_share_size(share.publisher, delta.generation, delta.after, share.heartbeat)
+    + delta.updates.sum(update_size)
 }
+
+pub fn empty_digest_size(sender: Entry) -> Int { digest_frame_size + entry_size(sender) }
 
 pub fn entry_size(entry: Entry) -> Int {
   text_size(entry.publisher)
     + number_size(entry.position.generation)
     + number_size(entry.position.version)
+    + number_size(entry.heartbeat)
 }
 
-pub fn empty_share_size(publisher: Name, generation: Generation, after: Version) -> Int {
-  text_size(publisher) + number_size(generation) + number_size(after) + 1
+pub fn empty_share_size(
+  publisher: Name,
+  generation: Generation,
+  after: Version,
+  heartbeat: Heartbeat,
+) -> Int {
+  text_size(publisher) + number_size(generation) + number_size(after) + number_size(heartbeat) + 1
 }
 
 pub fn update_size(update: Update) -> Int {
@@ -119,6 +133,7 @@ fn put_digest(edit out: List<u8>, tag: u8, digest: Digest) {
 
   out.push(tag)
   put_flag(edit out, digest.is_partial)
+  put_entry(edit out, digest.sender)
   for entry in digest.entries { put_entry(edit out, entry) }
   out.push(end_of_list)
 }
@@ -130,6 +145,7 @@ fn put_entry(edit out: List<u8>, entry: Entry) {
   put_text(edit out, entry.publisher)
   put_number(edit out, entry.position.generation)
   put_number(edit out, entry.position.version)
+  put_number(edit out, entry.heartbeat)
 }
 
 fn put_shares(edit out: List<u8>, shares: [Share]) {
@@ -148,6 +164,7 @@ fn put_share(edit out: List<u8>, share: Share) {
   put_text(edit out, share.publisher)
   put_number(edit out, share.delta.generation)
   put_number(edit out, share.delta.after)
+  put_number(edit out, share.heartbeat)
   for update in share.delta.updates { put_update(edit out, update) }
   out.push(end_of_list)
 }
@@ -218,7 +235,8 @@ fn read_digest(edit input: Cursor) -> Digest {
   }
 
   is_partial = read_flag(edit input)
-  Digest { entries: read_entries(edit input), is_partial }
+  sender = read_entry(edit input)
+  Digest { sender, entries: read_entries(edit input), is_partial }
 }
 
 fn read_entry(edit input: Cursor) -> Entry {
@@ -230,7 +248,8 @@ fn read_entry(edit input: Cursor) -> Entry {
 
   publisher = read_name(edit input)
   generation = read_number(edit input)
-  Entry { publisher, position: Position { generation, version: read_number(edit input) } }
+  position = Position { generation, version: read_number(edit input) }
+  Entry { publisher, position, heartbeat: read_number(edit input) }
 }
 
 fn read_share(edit input: Cursor) -> Share {
@@ -244,6 +263,7 @@ fn read_share(edit input: Cursor) -> Share {
   publisher = read_name(edit input)
   generation = read_number(edit input)
   after = read_number(edit input)
+  heartbeat = read_number(edit input)
   updates = read_updates(edit input)
 
   // An update that came after a later one would be taken for a repeat, and leave a gap.
@@ -253,7 +273,7 @@ fn read_share(edit input: Cursor) -> Share {
     previous = update.version
   }
 
-  Share { publisher, delta: Delta { generation, after, updates } }
+  Share { publisher, delta: Delta { generation, after, updates }, heartbeat }
 }
 
 fn read_update(edit input: Cursor) -> Update {

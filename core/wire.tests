@@ -1,6 +1,7 @@
 fn sample_digest() -> Digest {
-  entry = Entry { publisher: "a", position: Position { generation: 300, version: 7 } }
-  Digest { entries: [entry], is_partial: true }
+  sender = Entry { publisher: "s", position: Position { generation: 2, version: 3 }, heartbeat: 4 }
+  entry = Entry { publisher: "a", position: Position { generation: 300, version: 7 }, heartbeat: 8 }
+  Digest { sender, entries: [entry], is_partial: true }
 }
 
 fn sample_updates(after: Version = 1, first: Version = 2, second: Version = 5) -> Message {
@@ -8,14 +9,14 @@ fn sample_updates(after: Version = 1, first: Version = 2, second: Version = 5) -
     Update { version: first, key: "k", value: "v" },
     Update { version: second, key: "", value: none },
   ]
-  :updates([Share { publisher: "a", delta: Delta { generation: 9, after, updates } }])
+  :updates([Share { publisher: "a", delta: Delta { generation: 9, after, updates }, heartbeat: 8 }])
 }
 
 // Nodes that run different releases have to agree on these.
 test "the bytes of each kind of message" {
-  expect encode(:opening(sample_digest())) == [1, 1, 1, 'a', 0xac, 2, 7, 0]
-  expect encode(:answer(sample_digest())) == [2, 1, 1, 'a', 0xac, 2, 7, 0]
-  expect encode(sample_updates()) == [3, 1, 'a', 9, 1, 2, 1, 'k', 1, 1, 'v', 5, 0, 0, 0, 0]
+  expect encode(:opening(sample_digest())) == [4, 1, 1, 's', 2, 3, 4, 1, 'a', 0xac, 2, 7, 8, 0]
+  expect encode(:answer(sample_digest())) == [5, 1, 1, 's', 2, 3, 4, 1, 'a', 0xac, 2, 7, 8, 0]
+  expect encode(sample_updates()) == [6, 1, 'a', 9, 1, 8, 2, 1, 'k', 1, 1, 'v', 5, 0, 0, 0, 0]
 }
 
 test "a digest reads back" (digest: Digest) {
@@ -54,13 +55,18 @@ test "updates whose versions don't rise are refused" {
 }
 
 test "a bad tag, flag, name or number is refused" {
-  expect decode([1, 0, 1, 'a', 0, 0, 0]) is not none
-  expect decode([4, 0, 1, 'a', 0, 0, 0]) is none
-  expect decode([1, 2, 1, 'a', 0, 0, 0]) is none
-  expect decode([1, 0, 1, 0xff, 0, 0, 0]) is none
-  expect decode([1, 0, 0x80, 0, 0, 0, 0]) is none  // An empty name, whose size is padded.
+  expect decode([4, 0, 1, 'a', 0, 0, 0, 0]) is not none
+  expect decode([7, 0, 1, 'a', 0, 0, 0, 0]) is none
+  expect decode([4, 2, 1, 'a', 0, 0, 0, 0]) is none
+  expect decode([4, 0, 1, 0xff, 0, 0, 0, 0]) is none
+  expect decode([4, 0, 0x80, 0, 0, 0, 0, 0]) is none  // An empty name, whose size is padded.
 
-  var too_large: List<u8> = [1, 0, 1, 'a', 0]
+  var too_large: List<u8> = [4, 0, 1, 'a', 0, 0]
   leb128.put(edit too_large, 1 << 63)
   expect decode(too_large + [0]) is none
+}
+
+test "the format from before heartbeats is refused" {
+  expect decode([each(1, 2), 1, 1, 'a', 0xac, 2, 7, 0]) is none
+  expect decode([3, 1, 'a', 9, 1, 2, 1, 'k', 1, 1, 'v', 5, 0, 0, 0, 0]) is none
 }

@@ -1,8 +1,8 @@
-// Three nodes gossip in messages of 80 bytes, and "web" prints what it learns. It never talks to
+// Three nodes gossip in messages of 105 bytes, and "web" prints what it learns. It never talks to
 // "db", so all that it knows of that node comes by way of "cache".
 import gossip { Change, Node }
 
-const budget = 80
+const budget = 105
 
 // Stands in for the network. A real program sends each reply to wherever the message came from.
 fn deliver(message: [u8], edit sender: Node, edit receiver: Node) {
@@ -43,10 +43,10 @@ fn main() {
   var web = Node.new("web", generation: 1, budget)
 
   Console.print("The facts don't fit in one message, and db has the most to tell.")
-  db.set("address", "10.0.0.1:5432")
+  db.set("address", "db-1.east.example.com:5432")
   db.set("role", "primary")
   db.set("load", "0%")
-  cache.set("address", "10.0.0.2:6379")
+  cache.set("address", "cache-1.east.example.com:6379")
   gossip_twice(edit db, edit cache, edit web)
 
   Console.print("db changes its load 99 times, and gives up its role.")
@@ -56,6 +56,6 @@ fn main() {
 
   Console.print("db restarts at a new address.")
   db = Node.new("db", generation: 2, budget)
-  db.set("address", "10.0.0.9:5432")
+  db.set("address", "db-9.east.example.com:5432")
   gossip_twice(edit db, edit cache, edit web)
 }

@@ -2,24 +2,24 @@ import system { FakeLog, FakeStdout }
 
 const transcript = """
   The facts don't fit in one message, and db has the most to tell.
-    a message of 66 bytes
+    a message of 81 bytes
       db joined
-      db: address = 10.0.0.1:5432
+      db: address = db-1.east.example.com:5432
       db: role = primary
       db: load = 0%
       cache joined
-    a message of 35 bytes
-      cache: address = 10.0.0.2:6379
+    a message of 52 bytes
+      cache: address = cache-1.east.example.com:6379
   db changes its load 99 times, and gives up its role.
-    a message of 26 bytes
+    a message of 27 bytes
       db: load = 99%
       db: role is gone
   db restarts at a new address.
-    a message of 32 bytes
+    a message of 46 bytes
       db restarted
       db: address is gone
       db: load is gone
-      db: address = 10.0.0.9:5432
+      db: address = db-9.east.example.com:5432
   """
 
 test "web follows db through its changes and its restart" {

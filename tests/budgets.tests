@@ -20,13 +20,13 @@ type Facts = List<Fact> where it.size <= 8
 type Member { name_size: NameSize, budget: Budget, facts: Facts }
 type Line = List<Member> where 2 <= it.size <= 5
 
-fn least_budget(name: Str) -> Int { 41 + 2 * name.size }
+fn least_budget(name: Str) -> Int { 87 + 3 * name.size }
 
 fn Member.start(self, index: Size) -> Node {
   name = Name.of("{index}".repeat(@name_size.bytes)) else panic("an empty name")
   var node = Node.new(name, generation, match @budget {
     :least => least_budget(name)
-    :small => max(100, least_budget(name))
+    :small => max(150, least_budget(name))
     :default => gossip.default_budget
   })
 

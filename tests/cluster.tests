@@ -6,8 +6,8 @@ import ./helpers { exchange }
 
 // With the smallest budget, a digest has room for only four of these.
 const names: List<Name> = ["alder", "birch", "cedar", "hazel", "larch", "maple"]
-const budgets = [51, 90, 1200]
-const first_generation = 1_000_000_000
+const budgets = [102, 150, 1200]
+const first_generation = 1 << 60
 
 type Facts = Map<Text, Text>
 

@@ -53,13 +53,13 @@ test "a message from before a restart changes nothing after it" {
 }
 
 test "a budget has to have room for the node's name" {
-  expect Node.new("ann", 1, budget: each(0, 46)) fails TooLarge { needed_budget: 47 }
-  expect Node.new("ann", 1, budget: 47).name() == "ann"
+  expect Node.new("ann", 1, budget: each(0, 95)) fails TooLarge { needed_budget: 96 }
+  expect Node.new("ann", 1, budget: 96).name() == "ann"
 }
 
 test "the largest fact that's accepted gets through, and so does its deletion" {
   var ann = Node.new("ann", Int.max_value(), budget: 100), bob = Node.new("bob", 1, budget: 100)
-  key = "k".repeat(63)
+  key = "k".repeat(54)
   ann.set(key, "")
   expect ann.set(key, "v") fails TooLarge { needed_budget: 101 }
   exchange(edit bob, edit ann)
@@ -72,23 +72,23 @@ test "the largest fact that's accepted gets through, and so does its deletion" {
 
 test "the publisher's name counts toward the size of a fact" {
   size = each(1, 29)
-  var node = Node.new("n".repeat(size), 1, budget: 100)
-  node.set("", "v".repeat(66 - size))
-  expect node.set("", "v".repeat(67 - size)) fails TooLarge { needed_budget: 101 }
-  expect node.get(node.name(), "") == "v".repeat(66 - size)
+  var node = Node.new("n".repeat(size), 1, budget: 250)
+  node.set("", "v".repeat(206 - size))
+  expect node.set("", "v".repeat(207 - size)) fails TooLarge { needed_budget: 251 }
+  expect node.get(node.name(), "") == "v".repeat(206 - size)
 }
 
 test "a node fills its digests and its updates to the last byte of the default budget" {
   var hub = Node.new("hub", 1), reader = Node.new("new", 1)
   expect hub.budget == 1200
 
-  // The message takes 2 bytes, the share 7, and each update 6 and its value.
+  // The message takes 2 bytes, the share 8, and each update 6 and its value.
   hub.set("a", "v".repeat(600))
-  hub.set("b", "v".repeat(579))
+  hub.set("b", "v".repeat(578))
   expect hub.receive(reader.start_exchange()).replies[0].size == 1200
 
-  // The digest takes 3 bytes, the hub's entry 6, and each other entry 4 and its name.
-  for name in ["a".repeat(394), "b".repeat(393), "c".repeat(392)] {
+  // The digest takes 3 bytes, the hub's entry 7 twice over, and each other entry 5 and its name.
+  for name in ["a".repeat(292), "b".repeat(291), "c".repeat(290), "d".repeat(290)] {
     var peer = Node.new(Name.of(name) else panic("an empty name"), 1)
     exchange(edit hub, edit peer)
   }
@@ -97,8 +97,8 @@ test "a node fills its digests and its updates to the last byte of the default b
 }
 
 test "a publisher that's too busy to keep up with doesn't shut out a quiet one" {
-  var busy = Node.new("busy", 1, budget: 80), quiet = Node.new("quiet", 1, budget: 80)
-  var reader = Node.new("reader", 1, budget: 80)
+  var busy = Node.new("busy", 1, budget: 105), quiet = Node.new("quiet", 1, budget: 105)
+  var reader = Node.new("reader", 1, budget: 105)
   quiet.set("motto", "slow and steady wins the race")
   exchange(edit busy, edit quiet)
   for round in 0..200 {
@@ -140,13 +140,13 @@ test "a node is told of a later run with its name, even one with fewer updates" 
 }
 
 test "a name that this node could never list is refused" {
-  var ann = Node.new("ann", 1, budget: 60), long = Node.new("n".repeat(10), 1)
-  expect exchange(edit ann, edit long) fails :name_too_long(TooLarge { needed_budget: 61 })
+  var ann = Node.new("ann", 1, budget: 116), long = Node.new("n".repeat(10), 1)
+  expect exchange(edit ann, edit long) fails :name_too_long(TooLarge { needed_budget: 117 })
   expect ann.publishers() == ["ann"]
 }
 
 test "a name that's too long doesn't get in beside a short one, and is reported" {
-  var ann = Node.new("ann", 1, budget: 60), bob = Node.new("bob", 1)
+  var ann = Node.new("ann", 1, budget: 116), bob = Node.new("bob", 1)
   var long = Node.new("n".repeat(10), 1)
   exchange(edit bob, edit long)
 
@@ -158,12 +158,12 @@ test "a name that's too long doesn't get in beside a short one, and is reported"
   expect ann.publishers() == ["ann", "bob"] and ann.facts("bob") == bob.facts("bob")
 
   // Now it's all that bob has left to send.
-  expect exchange(edit ann, edit bob) fails :name_too_long(TooLarge { needed_budget: 61 })
+  expect exchange(edit ann, edit bob) fails :name_too_long(TooLarge { needed_budget: 117 })
   expect ann.publishers() == ["ann", "bob"]
 }
 
 test "a name that's too long doesn't stop a node from learning of the others" {
-  var small = Node.new("small", 1, budget: 100), hub = Node.new("hub", 1)
+  var small = Node.new("small", 1, budget: 150), hub = Node.new("hub", 1)
   var long = Node.new("worker-17.eu-west-1.compute.internal", 1)
   exchange(edit hub, edit long)
   hub.set("address", "10.0.0.1")
@@ -172,7 +172,7 @@ test "a name that's too long doesn't stop a node from learning of the others" {
 }
 
 test "a skipped publisher whose facts would fill every message doesn't shut out the others" {
-  var small = Node.new("small", 1, budget: 60), hub = Node.new("hub", 1)
+  var small = Node.new("small", 1, budget: 116), hub = Node.new("hub", 1)
   var long = Node.new("n".repeat(10), 1)
   for key in 0..300 { long.set("{key}", "") }
   for _ in 0..3 { exchange(edit hub, edit long) }
@@ -187,7 +187,7 @@ test "a skipped publisher whose facts would fill every message doesn't shut out 
 }
 
 test "the longest name that a node can list is accepted" {
-  var ann = Node.new("ann", 1, budget: 61), long = Node.new("n".repeat(10), 1)
+  var ann = Node.new("ann", 1, budget: 117), long = Node.new("n".repeat(10), 1)
   exchange(edit ann, edit long)
   expect ann.publishers() == ["ann", "nnnnnnnnnn"]
 }
@@ -213,7 +213,7 @@ test "each run of each node breaks ties in its own way, and does so repeatably" 
 }
 
 test "a node with a smaller budget relays only up to a fact that's too large for it" {
-  var ann = Node.new("ann", 1), bob = Node.new("bob", 1, budget: 60), cy = Node.new("cy", 1)
+  var ann = Node.new("ann", 1), bob = Node.new("bob", 1, budget: 116), cy = Node.new("cy", 1)
   ann.set("zone", "east")
   ann.set("certificate", "x".repeat(100))
   ann.set("load", "low")
