@@ -7,6 +7,7 @@ import fnv
 import random { Rng }
 import ./core/digest { Digest }
 import ./core/mirror
+import ./core/pulse
 import ./core/replica { Replica }
 import ./core/selection
 import ./core/summary
@@ -20,9 +21,13 @@ pub type Version = replica.Version
 pub type Position = replica.Position
 pub type Change = view.Change
 pub type Event = replica.Event
+pub type Patience = pulse.Patience
 
 // A UDP packet with this many bytes isn't fragmented on any IPv6 path.
 pub const default_budget = 1200
+
+// In ticks. The README says how large a cluster this suits.
+pub const default_patience = 60
 
 // One run of one member of a cluster.
 pub type Node {
@@ -73,18 +78,24 @@ Refusal is Shown {
 
 // Starts a node with no facts. The generation has to be higher than that of any earlier run with
 // this name, so use a saved counter or the time.
-pub fn Node.new(name: Name, generation: Generation, budget: Size = default_budget) -> Node
-    fails TooLarge {
+pub fn Node.new(
+  name: Name,
+  generation: Generation,
+  budget: Size = default_budget,
+  patience: Patience = default_patience,
+) -> Node fails TooLarge {
   claim fails == (wire.budget_for_name(name) > budget)
   claim if succeeds {
-    result.budget == budget and result.name() == name and result.view == View.new(name, generation)
+    result.budget == budget
+      and result.name() == name
+      and result.view == View.new(name, generation, patience)
   }
 
   needed_budget = wire.budget_for_name(name)
   if needed_budget > budget { fail TooLarge { needed_budget } }
   Node {
     budget,
-    view: View.new(name, generation),
+    view: View.new(name, generation, patience),
     rng: random.stream(fnv.hash_64(name), generation),
   }
 }
@@ -130,6 +141,15 @@ pub fn Node.position(self, publisher: Str) -> Position? {
 
 // Every publisher that this node has heard of, and itself, in order of name.
 pub fn Node.publishers(self) -> List<Name> { @view.replicas.keys().sorted() }
+
+// The publishers that this node doesn't hold as down, itself included, in order of name.
+pub fn Node.up_members(self) -> List<Name> {
+  @publishers().filter(name => not @view.replicas[name].pulse.is_down)
+}
+
+// Call this once a round. It makes a new heartbeat, and returns a `down` for each member with which
+// this node's patience has just run out, in order of name.
+pub fn Node.tick(edit self) -> List<Change> { @view.tick() }
 
 // Returns a message to send to any peer. The replies that follow carry updates in both directions.
 pub fn Node.start_exchange(edit self) -> List<u8> {
@@ -243,11 +263,14 @@ pub fn Node.receive(edit self, bytes: [u8]) -> Received fails Refusal {
   if @refusal(message) is some(reason) { fail reason }
 
   match message {
-    :opening(peer) => Received {
-      replies: @updates_for(peer) + [wire.encode(:answer(@digest()))],
-      changes: [],
+    :opening(peer) => {
+      changes = @view.hear_digest(peer)
+      Received { replies: @updates_for(peer) + [wire.encode(:answer(@digest()))], changes }
     }
-    :answer(peer) => Received { replies: @updates_for(peer), changes: [] }
+    :answer(peer) => {
+      changes = @view.hear_digest(peer)
+      Received { replies: @updates_for(peer), changes }
+    }
     // Peers keep sending a publisher that this node can't list, so it mustn't hold back the rest.
     :updates(shares) => Received {
       replies: [],

@@ -29,7 +29,7 @@ pub spec fn after_event(seen: Seen, event: Event, key: Str) -> Seen {
 
   match event {
     :joined => :misreported
-    :restarted => seen
+    :restarted | :down | :up => seen
     :set(changed, _) | :deleted(changed) if changed != key => seen
     :set(_, value) => if seen == :value(value) { :misreported } else { :value(value) }
     :deleted(_) => if seen is :absent { :misreported } else { :absent }

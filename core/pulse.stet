@@ -3,4 +3,28 @@
 // Counts a run's ticks. Unlike a version, only the latest matters, so there's no gap to leave.
 pub type Heartbeat = Int where it >= 0
 
-pub data Pulse { heartbeat: Heartbeat = 0 }
+// How many ticks without a sign of life make a member down.
+pub type Patience = Int where it >= 1
+
+// Each run starts with a new one, which is how joining and restarting count as signs of life.
+pub data Pulse {
+  heartbeat: Heartbeat = 0,
+  silent_ticks: Int = 0,  // How often the holder has ticked since the last sign of life.
+  is_down: Bool = false,
+}
+
+// Counts one of the holder's ticks, and returns whether the member has just gone down.
+pub fn Pulse.wait(edit self, patience: Patience) -> Bool {
+  @silent_ticks += 1
+  if @is_down or @silent_ticks < patience { return false }
+  @is_down = true
+  true
+}
+
+// Takes in a heartbeat of this run, and returns whether the member has just come up.
+pub fn Pulse.hear(edit self, heartbeat: Heartbeat) -> Bool {
+  if heartbeat <= @heartbeat { return false }
+  was_down = @is_down
+  self = Pulse { heartbeat }
+  was_down
+}

@@ -26,6 +26,8 @@ pub type Event =
   | restarted        // A `deleted` follows for each fact from before the restart.
   | set(Text, Text)  // A key, and its new value.
   | deleted(Text)
+  | down  // The node's patience with the publisher has run out. Its facts stay.
+  | up    // It was down, and a newer heartbeat has arrived.
 
 // Holds the latest known update of each key, oldest first. An overwritten update is dropped, so it
 // can't be sent. A deletion is kept, since a peer may still hold the value.

@@ -5,7 +5,7 @@ fn budget_for(shares: Int, updates: Int) -> Int { 2 + 6 * shares + 6 * updates }
 
 // The view of "z", in which each of these publishers has that many facts, in generation 1.
 fn view_of(fact_counts: [(Name, Int)]) -> View {
-  var known = View.new("z", 1)
+  var known = View.new("z", 1, patience: 3)
   for (publisher, count) in fact_counts {
     updates =
       List.filled_by(count, index => Update { version: index + 1, key: "{index}", value: "v" })

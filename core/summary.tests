@@ -5,7 +5,7 @@ import ./view { Name, Share }
 fn budget_for(entries: Int) -> Int { 8 + 5 * entries }
 
 fn view_of_four() -> View {
-  var known = View.new("f", 7)
+  var known = View.new("f", 7, patience: 3)
   known.publish("zone", "east")
   others: List<Name> = ["h", "b", "d"]
   delta = Delta { generation: 1, after: 0, updates: [] }

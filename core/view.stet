@@ -1,6 +1,7 @@
 // All that one node knows: its own facts, and a replica of each other publisher's.
+import ./digest { Digest }
 import ./mirror
-import ./pulse { Heartbeat }
+import ./pulse { Heartbeat, Patience }
 import ./replica { Delta, Event, Generation, Position, Replica, Update, last_version }
 
 // Identifies a node, and stays the same when it restarts.
@@ -12,13 +13,17 @@ pub data Change { publisher: Name, event: Event }
 // would take any of its old heartbeats for a new one.
 pub data Share { publisher: Name, delta: Delta, heartbeat: Heartbeat = 0 }
 
-pub type View { pub readonly owner: Name, pub readonly replicas: Map<Name, Replica> }
+pub type View {
+  pub readonly owner: Name,
+  pub readonly patience: Patience,
+  pub readonly replicas: Map<Name, Replica>,
+}
   claim @replicas.has(@owner)
 
-pub fn View.new(owner: Name, generation: Generation) -> View {
+pub fn View.new(owner: Name, generation: Generation, patience: Patience) -> View {
   var replicas = Map<Name, Replica>()
   replicas[owner] = Replica.new(generation)
-  View { owner, replicas }
+  View { owner, patience, replicas }
 }
 
 pub fn View.own(self) -> read Replica { @replicas[@owner] }
@@ -36,6 +41,44 @@ pub fn View.publish(edit self, key: Str, value: Str?) {
   }
 
   @replicas[@owner].publish(key, value)
+}
+
+// Makes a new heartbeat, and returns who has gone down, in order of name.
+pub fn View.tick(edit self) -> List<Change> {
+  var changes = List<Change>()
+  for name, edit held in @replicas {
+    if name == @owner {
+      held.pulse.heartbeat += 1
+    } else if held.pulse.wait(@patience) {
+      changes.push(Change { publisher: name, event: :down })
+    }
+  }
+
+  changes.sorted_by(change => change.publisher)
+}
+
+// Takes in a digest's heartbeats, and returns who has come up.
+pub fn View.hear_digest(edit self, digest: Digest) -> List<Change> {
+  sender = digest.sender
+  var changes = @hear(sender.publisher, sender.position.generation, sender.heartbeat)
+  for entry in digest.entries {
+    changes.append(@hear(entry.publisher, entry.position.generation, entry.heartbeat))
+  }
+
+  changes
+}
+
+// A heartbeat only counts for another node's run, and only for the run that's held.
+fn View.hear(
+  edit self,
+  publisher: Name,
+  generation: Generation,
+  heartbeat: Heartbeat,
+) -> List<Change> {
+  if publisher == @owner { return [] }
+  edit held = @replicas.get(publisher) else return []
+  if held.generation != generation { return [] }
+  if held.pulse.hear(heartbeat) { [Change { publisher, event: :up }] } else { [] }
 }
 
 // Takes in a message's shares, and returns what they changed, in order.
@@ -106,6 +149,7 @@ fn View.apply_share(edit self, share: Share, edit changes: List<Change>) {
   }
 
   report(edit changes, publisher, @replicas[publisher].apply(share.delta))
+  changes.append(@hear(publisher, share.delta.generation, share.heartbeat))
 }
 
 fn report(edit changes: List<Change>, publisher: Name, take events: List<Event>) {

@@ -26,6 +26,8 @@ fn describe(change: Change) -> Text {
     :restarted => "{change.publisher} restarted"
     :set(key, value) => "{change.publisher}: {key} = {value}"
     :deleted(key) => "{change.publisher}: {key} is gone"
+    :down => "{change.publisher} is down"
+    :up => "{change.publisher} is up"
   }
 }
 

@@ -1,0 +1,77 @@
+// Nodes that are called by name, on a network that keeps every message and what each node reported.
+import gossip { Change, Generation, Name, Node }
+
+pub data Network {
+  nodes: Map<Name, Node> = Map(),
+  sent: List<List<u8>> = [],
+  reports: Map<Name, List<Text>> = Map(),
+}
+
+pub fn Network.of(names: [Name], budget: Size = gossip.default_budget) -> Network {
+  var network = Network {}
+  for name in names { network.start(name, budget: budget) }
+  network
+}
+
+pub fn Network.start(
+  edit self,
+  name: Name,
+  generation: Generation = 1,
+  budget: Size = gossip.default_budget,
+) {
+  @nodes[name] = Node.new(name, generation, budget, patience: 3)
+  @reports[name] = []
+}
+
+// What a node has reported or refused since this was last asked.
+pub fn Network.news(edit self, name: Name) -> Text { replace(edit @reports[name], []).join("; ") }
+
+pub fn Network.clear_news(edit self) {
+  for _, edit lines in @reports { lines.clear() }
+}
+
+pub fn Network.tick(edit self, name: Name, times: Int = 1) {
+  for _ in 0..times { @record(name, @nodes[name].tick()) }
+}
+
+pub fn Network.exchange(edit self, opener: Name, peer: Name) {
+  for reply in @deliver(@nodes[opener].start_exchange(), peer) {
+    for last in @deliver(reply, opener) { expect @deliver(last, peer).is_empty() }
+  }
+}
+
+pub fn Network.talk(edit self, opener: Name, peer: Name) {
+  for _ in 0..3 { @exchange(opener, peer) }
+}
+
+// Everyone talks with everyone, and what they report is dropped.
+pub fn Network.agree(edit self) {
+  names = @nodes.keys()
+  for opener in names {
+    for peer in names.filter(name => name != opener) { @talk(opener, peer) }
+  }
+
+  @clear_news()
+}
+
+// Delivers every earlier message to this node, whoever it was for.
+pub fn Network.replay(edit self, name: Name) {
+  for message in copy @sent { _ = @deliver(message, name) }
+}
+
+// Returns the replies.
+pub fn Network.deliver(edit self, message: [u8], name: Name) -> List<List<u8>> {
+  @sent.push(copy message)
+  received = @nodes[name].receive(message) catch refusal {
+    @reports[name].push("refused: {refusal}")
+    return []
+  }
+
+  expect received.replies.all(reply => reply.size <= @nodes[name].budget)
+  @record(name, received.changes)
+  received.replies
+}
+
+fn Network.record(edit self, name: Name, changes: [Change]) {
+  for change in changes { @reports[name].push("{change.publisher} {change.event}") }
+}
