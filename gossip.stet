@@ -7,12 +7,13 @@ import fnv
 import random { Rng }
 import ./core/digest { Digest }
 import ./core/mirror
+import ./core/notices
 import ./core/pulse
 import ./core/replica { Replica }
 import ./core/selection
 import ./core/summary
 import ./core/traffic
-import ./core/view { View }
+import ./core/view { End, View }
 import ./core/wire
 
 pub type Name = view.Name
@@ -54,6 +55,13 @@ TooLarge is Shown {
   fn text(self) -> Text {
     "that needs a gossip budget of at least {@needed_budget} bytes"
   }
+}
+
+// Only a member that the node holds as down can be removed.
+pub data NotDown {}
+
+NotDown is Shown {
+  fn text(self) -> Text { "this node doesn't hold that member as down" }
 }
 
 // Why a message was refused.
@@ -124,7 +132,7 @@ pub fn Node.get(self, publisher: Str, key: Str) -> Str? {
   (try @view.replicas.get(publisher)).get(key)
 }
 
-// Returns a copy of a publisher's facts, or none if this node hasn't heard of it.
+// Returns a copy of a publisher's facts, or none if this node hasn't heard of it or it has gone.
 pub fn Node.facts(self, publisher: Str) -> Map<Text, Text>? {
   claim (result is none) == (@position(publisher) is none)
   claim if result is some(facts) {
@@ -139,7 +147,7 @@ pub fn Node.position(self, publisher: Str) -> Position? {
   @view.replicas.get(publisher)?.position()
 }
 
-// Every publisher that this node has heard of, and itself, in order of name.
+// This node, and every publisher that it has heard of and that hasn't gone, in order of name.
 pub fn Node.publishers(self) -> List<Name> { @view.replicas.keys().sorted() }
 
 // The publishers that this node doesn't hold as down, itself included, in order of name.
@@ -150,6 +158,15 @@ pub fn Node.up_members(self) -> List<Name> {
 // Call this once a round. It makes a new heartbeat, and returns a `down` for each member with which
 // this node's patience has just run out, in order of name.
 pub fn Node.tick(edit self) -> List<Change> { @view.tick() }
+
+// Ends the run that this node holds of a down member. Returns `left`, and a `deleted` for each
+// fact.
+pub fn Node.remove(edit self, member: Str) -> List<Change> fails NotDown {
+  publisher = Name.of(member) else fail NotDown {}
+  held = @view.replicas.get(publisher) else fail NotDown {}
+  if not held.pulse.is_down { fail NotDown {} }
+  @view.end_runs([End { publisher, generation: held.generation }])
+}
 
 // Returns a message to send to any peer. The replies that follow carry updates in both directions.
 pub fn Node.start_exchange(edit self) -> List<u8> {
@@ -183,7 +200,7 @@ pub fn Node.receive(edit self, bytes: [u8]) -> Received fails Refusal {
 
   // A message is refused just when there's a reason, and for the reason that's given.
   claim (fails :malformed) == (wire.decode(bytes) is none)
-  claim if wire.decode(bytes) is some(:updates(shares)) {
+  claim if wire.decode(bytes) is some(:updates(_, shares)) {
     if shares.is_empty() or shares.any(share => wire.budget_for_name(share.publisher) <= @budget) {
       succeeds
     } else {
@@ -192,7 +209,7 @@ pub fn Node.receive(edit self, bytes: [u8]) -> Received fails Refusal {
   }
 
   // No publisher is skipped without a word.
-  claim if succeeds and wire.decode(bytes) is some(:updates(shares)) {
+  claim if succeeds and wire.decode(bytes) is some(:updates(_, shares)) {
     every name: Name {
       result.skipped.has(name)
         == (wire.budget_for_name(name) > @budget and shares.any(share => share.publisher == name))
@@ -233,13 +250,13 @@ pub fn Node.receive(edit self, bytes: [u8]) -> Received fails Refusal {
   }
 
   // Nothing crosses a restart.
-  claim if succeeds and wire.decode(bytes) is some(:updates(shares)) {
+  claim if succeeds and wire.decode(bytes) is some(:updates(_, shares)) {
     @view.comes_from(old @view, shares)
   }
 
   // News of a restart is taken, and so are all updates that start where the view has got to,
   // whatever else is in the message, if this node can list their publisher.
-  claim if wire.decode(bytes) is some(:updates(shares)) {
+  claim if wire.decode(bytes) is some(:updates(_, shares)) {
     every share in shares {
       wire.budget_for_name(share.publisher) > @budget or @view.has_used(share, old @view)
     }
@@ -272,10 +289,11 @@ pub fn Node.receive(edit self, bytes: [u8]) -> Received fails Refusal {
       Received { replies: @updates_for(peer), changes }
     }
     // Peers keep sending a publisher that this node can't list, so it mustn't hold back the rest.
-    :updates(shares) => Received {
-      replies: [],
-      changes: @view.apply(shares.filter(share => @can_list(share.publisher))),
-      skipped: shares.map(share => share.publisher).filter(name => not @can_list(name)),
+    :updates(ends, shares) => {
+      var changes = @view.end_runs(ends)
+      changes.append(@view.apply(shares.filter(share => @can_list(share.publisher))))
+      skipped = shares.map(share => share.publisher).filter(name => not @can_list(name))
+      Received { replies: [], changes, skipped }
     }
   }
 }
@@ -291,7 +309,8 @@ fn Node.refusal(self, message: wire.Message) -> Refusal? {
 
       :superseded(entry.position.generation)
     }
-    :updates(shares) => {
+    :updates(ends, shares) => {
+      if not ends.is_empty() { return none }
       needed_budget = try shares.map(share => wire.budget_for_name(share.publisher)).min()
       if needed_budget > @budget { :name_too_long(TooLarge { needed_budget }) } else { none }
     }
@@ -309,8 +328,9 @@ fn Node.updates_for(edit self, peer: Digest) -> List<List<u8>> {
     result.size == 1 and traffic.advances(result[0], @view, peer)
   }
 
-  shares = selection.select(@view, peer, @budget, edit @rng)
-  if shares.is_empty() { [] } else { [wire.encode(:updates(shares))] }
+  ends = notices.select(@view, peer, @budget)
+  shares = selection.select(@view, peer, @budget - ends.sum(wire.end_size), edit @rng)
+  if ends.is_empty() and shares.is_empty() { [] } else { [wire.encode(:updates(ends, shares))] }
 }
 
 // The claims are written in these terms.

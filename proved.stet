@@ -151,7 +151,7 @@ pub fn a_reply_makes_progress(
   prove if advances(reply, source, digest) {
     any name: Name { reader.view.is_ahead_of(before, name) }
   } by {
-    if wire.decode(reply) is some(:updates(shares)) {
+    if wire.decode(reply) is some(:updates(_, shares)) {
       prove shares.size > 0 and shares[0].is_cut_from(source)
       prove shares[0].delta.advances(before.position(shares[0].publisher))
       only_a_node_that_is_ahead_can_advance_one(shares[0], source, before)

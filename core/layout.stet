@@ -6,7 +6,7 @@ pub spec fn message_bytes(message: Message) -> List<u8> {
   match message {
     :opening(digest) => [opening_tag] + digest_bytes(digest)
     :answer(digest) => [answer_tag] + digest_bytes(digest)
-    :updates(shares) => [updates_tag] + shares_bytes(shares)
+    :updates(ends, shares) => [updates_tag] + ends_bytes(ends) + shares_bytes(shares)
   }
 }
 
@@ -25,6 +25,14 @@ spec fn entry_bytes(entry: Entry) -> List<u8> {
     + leb128.encoding(entry.position.generation)
     + leb128.encoding(entry.position.version)
     + leb128.encoding(entry.heartbeat)
+}
+
+spec fn ends_bytes(ends: [End]) -> List<u8> { ends.flat_map(end_bytes) + [end_of_list] }
+
+spec fn end_bytes(end: End) -> List<u8> {
+  claim result.size > 0 and result[0] != end_of_list
+
+  text_bytes(end.publisher) + leb128.encoding(end.generation)
 }
 
 spec fn shares_bytes(shares: [Share]) -> List<u8> { shares.flat_map(share_bytes) + [end_of_list] }
@@ -65,7 +73,7 @@ pub spec fn spells(bytes: [u8], message: Message) -> Bool {
 
 // The reader refuses any other message.
 pub spec fn Message.is_well_formed(self) -> Bool {
-  if self is :updates(shares) { are_well_formed(shares) } else { true }
+  if self is :updates(_, shares) { are_well_formed(shares) } else { true }
 }
 
 spec fn are_well_formed(shares: [Share]) -> Bool {

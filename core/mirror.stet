@@ -3,36 +3,38 @@
 import ./replica { Event, Replica }
 import ./view { Change, Name, View }
 
-pub type Seen =
-  | unknown_publisher
-  | absent
-  | value(Text)
-  | misreported  // A change wasn't news, or came before `joined`. No later one undoes this.
+pub type Standing = stranger | up | down
 
-pub spec fn in_replica(held: Replica, key: Str) -> Seen {
-  if held.get(key) is some(value) { :value(value) } else { :absent }
+pub type Seen =
+  | known(Standing, Text?)  // With the key's value. A stranger's is one that's about to be deleted.
+  | misreported             // A change wasn't news, or was out of turn. No later one undoes this.
+
+pub spec fn standing_of(held: Replica) -> Standing {
+  if held.pulse.is_down { :down } else { :up }
 }
+
+pub spec fn in_replica(held: Replica, key: Str) -> Seen { :known(standing_of(held), held.get(key)) }
 
 pub spec fn in_view(view: View, publisher: Name, key: Str) -> Seen {
   if view.replicas.get(publisher) is some(held) {
     in_replica(held, key)
   } else {
-    :unknown_publisher
+    :known(:stranger, none)
   }
 }
 
 pub spec fn after_event(seen: Seen, event: Event, key: Str) -> Seen {
-  if seen is :misreported { return :misreported }
-  if seen is :unknown_publisher {
-    return if event is :joined { :absent } else { :misreported }
-  }
-
+  :known(standing, value) = seen else return :misreported
   match event {
-    :joined => :misreported
-    :restarted | :down | :up => seen
+    :joined if standing is :stranger and value is none => :known(:up, none)
+    :restarted if standing is not :stranger => :known(:up, value)
+    :left if standing is not :stranger => :known(:stranger, value)
+    :down if standing is :up => :known(:down, value)
+    :up if standing is :down => :known(:up, value)
     :set(changed, _) | :deleted(changed) if changed != key => seen
-    :set(_, value) => if seen == :value(value) { :misreported } else { :value(value) }
-    :deleted(_) => if seen is :absent { :misreported } else { :absent }
+    :set(_, text) if standing is not :stranger and value != text => :known(standing, text)
+    :deleted(_) if value is not none => :known(standing, none)
+    else => :misreported
   }
 }
 

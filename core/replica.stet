@@ -22,12 +22,13 @@ pub data Delta { generation: Generation, after: Version, updates: List<Update> }
 
 // Something that happened to a node's view of one publisher.
 pub type Event =
-  | joined           // The node hadn't heard of the publisher before.
+  | joined           // The node hadn't heard of the publisher before, or it had left.
   | restarted        // A `deleted` follows for each fact from before the restart.
   | set(Text, Text)  // A key, and its new value.
   | deleted(Text)
   | down  // The node's patience with the publisher has run out. Its facts stay.
   | up    // It was down, and a newer heartbeat has arrived.
+  | left  // Its run has ended. A `deleted` follows for each of its facts.
 
 // Holds the latest known update of each key, oldest first. An overwritten update is dropped, so it
 // can't be sent. A deletion is kept, since a peer may still hold the value.
@@ -146,21 +147,34 @@ pub fn Replica.apply(edit self, delta: Delta) -> List<Event> {
 fn Replica.restart(edit self, generation: Generation) -> List<Event> {
   claim self == Replica.new(generation) and result.first() == :restarted
   claim every key: Text {
-    mirror.after_events(mirror.in_replica(old self, key), result, key) == :absent
+    mirror.after_events(mirror.in_replica(old self, key), result, key) == :known(:up, none)
   }
 
-  var events: List<Event> = [:restarted]
+  events = @withdrawal(:restarted)
+  self = Replica.new(generation)
+  events
+}
+
+// What to report when this replica is dropped: the cause, and then the deletion of each fact.
+pub fn Replica.withdrawal(self, cause: Event) -> List<Event> {
+  require cause is :restarted | :left
+  spec standing = if cause is :left { mirror.Standing.stranger } else { mirror.Standing.up }
+  claim result.first() == cause and every event in result[1..] { event is :deleted(_) }
+  claim every key: Text {
+    mirror.after_events(mirror.in_replica(self, key), result, key) == :known(standing, none)
+  }
+
+  var events: List<Event> = [cause]
   facts = @facts()
   for key, _ in facts {
     invariant every other: Text {
       mirror.after_events(mirror.in_replica(self, other), events, other)
-        == if _rest.has(other) { mirror.in_replica(self, other) } else { :absent }
+        == :known(standing, if _rest.has(other) { @get(other) } else { none })
     }
 
     events.push(:deleted(key))
   }
 
-  self = Replica.new(generation)
   events
 }
 

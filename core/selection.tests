@@ -1,7 +1,7 @@
 import ./digest { Entry }
 
-// Here a message takes 2 bytes, each share 6 more, and each update 6.
-fn budget_for(shares: Int, updates: Int) -> Int { 2 + 6 * shares + 6 * updates }
+// Here a message takes 3 bytes, each share 6 more, and each update 6.
+fn budget_for(shares: Int, updates: Int) -> Int { 3 + 6 * shares + 6 * updates }
 
 // The view of "z", in which each of these publishers has that many facts, in generation 1.
 fn view_of(fact_counts: [(Name, Int)]) -> View {

@@ -9,7 +9,7 @@ pub spec fn is_cut_from(bytes: [u8], sender: View) -> Bool {
   any message: wire.Message {
     wire.spells(bytes, message) and match message {
       :opening(digest) | :answer(digest) => digest.describes(sender)
-      :updates(shares) => every share in shares { share.is_cut_from(sender) }
+      :updates(_, shares) => every share in shares { share.is_cut_from(sender) }
     }
   }
 }
@@ -21,19 +21,19 @@ pub spec fn follows(bytes: [u8], name: Name, source: Replica) -> Bool {
       :opening(digest) | :answer(digest) => every entry in digest.entries {
         entry.publisher != name or entry.position <= source.position()
       }
-      :updates(shares) => all_follow(shares, name, source)
+      :updates(_, shares) => all_follow(shares, name, source)
     }
   }
 }
 
 pub spec fn is_updates(bytes: [u8]) -> Bool {
-  any shares: List<Share> { wire.spells(bytes, :updates(shares)) }
+  any message: wire.Message { wire.spells(bytes, message) and message is :updates(_, _) }
 }
 
 // The bytes are a message with some updates, each share of which takes the digest's sender further.
 pub spec fn advances(bytes: [u8], sender: View, peer: Digest) -> Bool {
   any shares: List<Share> {
-    wire.spells(bytes, :updates(shares)) and shares.size > 0 and every share in shares {
+    wire.spells(bytes, :updates([], shares)) and shares.size > 0 and every share in shares {
       share.is_cut_from(sender)
         and peer.covers(share.publisher)
         and share.delta.advances(peer.position(share.publisher))
@@ -59,7 +59,7 @@ pub spec fn can_relay_view(budget: Int, view: View) -> Bool {
 pub spec fn can_relay_message(budget: Int, bytes: [u8]) -> Bool {
   any message: wire.Message {
     wire.spells(bytes, message)
-      and if message is :updates(shares) {
+      and if message is :updates(_, shares) {
         every share in shares { can_relay(budget, share.publisher, share.delta.updates) }
       } else {
         true

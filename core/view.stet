@@ -13,10 +13,16 @@ pub data Change { publisher: Name, event: Event }
 // would take any of its old heartbeats for a new one.
 pub data Share { publisher: Name, delta: Delta, heartbeat: Heartbeat = 0 }
 
+// News that a publisher's run has ended, and so have all its earlier ones.
+pub data End { publisher: Name, generation: Generation }
+
 pub type View {
   pub readonly owner: Name,
   pub readonly patience: Patience,
   pub readonly replicas: Map<Name, Replica>,
+  // The latest generation of each other publisher that's known to have ended. It's kept for good,
+  // since a message can be any age.
+  pub readonly ended: Map<Name, Generation> = Map(),
 }
   claim @replicas.has(@owner)
 
@@ -81,6 +87,34 @@ fn View.hear(
   if held.pulse.hear(heartbeat) { [Change { publisher, event: :up }] } else { [] }
 }
 
+pub fn View.has_ended(self, publisher: Name, generation: Generation) -> Bool {
+  @ended.get(publisher) is some(latest) and generation <= latest
+}
+
+// Takes in news of ends, and returns what they changed, in order.
+pub fn View.end_runs(edit self, ends: [End]) -> List<Change> {
+  var changes = List<Change>()
+  for end in ends {
+    if end.publisher != @owner { changes.append(@end_run(end)) }
+  }
+
+  changes
+}
+
+fn View.end_run(edit self, end: End) -> List<Change> {
+  publisher = end.publisher
+  if @has_ended(publisher, end.generation) { return [] }
+
+  var changes = List<Change>()
+  if @replicas.get(publisher) is some(held) and held.generation <= end.generation {
+    report(edit changes, publisher, held.withdrawal(:left))
+    @replicas.swap_remove(publisher)
+  }
+
+  @ended[publisher] = end.generation
+  changes
+}
+
 // Takes in a message's shares, and returns what they changed, in order.
 pub fn View.apply(edit self, shares: [Share]) -> List<Change> {
   claim @owner == old @owner and @own() == (old self).own()
@@ -116,7 +150,7 @@ pub fn View.apply(edit self, shares: [Share]) -> List<Change> {
     invariant mirror.are_exact(changes, old self, self)
     invariant every done in shares[..index] { @has_used(done, old self) }
 
-    if share.publisher == @owner { continue }
+    if share.publisher == @owner or @has_ended(share.publisher, share.delta.generation) { continue }
     spec before = self
     @apply_share(share, edit changes)
     proof a_share_that_was_taken_was_used(share, old self, self)

@@ -1,9 +1,10 @@
 // The bytes of a message, and the exact size of each part, so that one can be filled to its budget.
 //
-//     message = 4 digest | 5 digest | 6 share* 0
+//     message = 4 digest | 5 digest | 6 end* 0 share* 0
 //     digest  = is_partial sender entry* 0
 //     sender  = entry
 //     entry   = name generation version heartbeat
+//     end     = name generation
 //     share   = name generation after heartbeat update* 0
 //     update  = version key (0 | 1 value)
 //
@@ -14,13 +15,13 @@ import leb128
 import ./digest { Digest, Entry }
 import ./pulse { Heartbeat }
 import ./replica { Delta, Generation, Position, Update, Version }
-import ./view { Name, Share }
+import ./view { End, Name, Share }
 
 part layout
 
 // An exchange starts with an `opening`, which asks for updates and for the peer's own digest. That
 // comes back as an `answer`, which asks only for updates.
-pub type Message = opening(Digest) | answer(Digest) | updates(List<Share>)
+pub type Message = opening(Digest) | answer(Digest) | updates(List<End>, List<Share>)
 
 // The format without heartbeats used 1 to 3, and mustn't be misread as this one.
 const opening_tag: u8 = 4
@@ -31,8 +32,8 @@ const end_of_list: u8 = 0
 // A digest's tag, its flag and the end of its list.
 const digest_frame_size = 3
 
-// The size of a message with no shares.
-pub const empty_updates_size = 2
+// The size of a message with no ends and no shares.
+pub const empty_updates_size = 3
 
 const max_number_size = 9
 
@@ -59,7 +60,7 @@ pub spec fn can_send(budget: Int, publisher: Name, update: Update) -> Bool {
 pub spec fn message_size(message: Message) -> Int {
   match message {
     :opening(digest) | :answer(digest) => digest_size(digest)
-    :updates(shares) => updates_size(shares)
+    :updates(ends, shares) => ends.sum(end_size) + updates_size(shares)
   }
 }
 
@@ -83,6 +84,8 @@ pub fn entry_size(entry: Entry) -> Int {
     + number_size(entry.position.version)
     + number_size(entry.heartbeat)
 }
+
+pub fn end_size(end: End) -> Int { text_size(end.publisher) + number_size(end.generation) }
 
 pub fn empty_share_size(
   publisher: Name,
@@ -121,7 +124,11 @@ pub fn encode(message: Message) -> List<u8> {
   match message {
     :opening(digest) => put_digest(edit out, opening_tag, digest)
     :answer(digest) => put_digest(edit out, answer_tag, digest)
-    :updates(shares) => put_shares(edit out, shares)
+    :updates(ends, shares) => {
+      out.push(updates_tag)
+      put_ends(edit out, ends)
+      put_shares(edit out, shares)
+    }
   }
 
   out
@@ -148,11 +155,26 @@ fn put_entry(edit out: List<u8>, entry: Entry) {
   put_number(edit out, entry.heartbeat)
 }
 
-fn put_shares(edit out: List<u8>, shares: [Share]) {
-  claim out == old out + [updates_tag] + shares_bytes(shares)
-  claim out.size == old out.size + updates_size(shares)
+fn put_ends(edit out: List<u8>, ends: [End]) {
+  claim out == old out + ends_bytes(ends)
+  claim out.size == old out.size + ends.sum(end_size) + 1
 
-  out.push(updates_tag)
+  for end in ends { put_end(edit out, end) }
+  out.push(end_of_list)
+}
+
+fn put_end(edit out: List<u8>, end: End) {
+  claim out == old out + end_bytes(end)
+  claim out.size == old out.size + end_size(end)
+
+  put_text(edit out, end.publisher)
+  put_number(edit out, end.generation)
+}
+
+fn put_shares(edit out: List<u8>, shares: [Share]) {
+  claim out == old out + shares_bytes(shares)
+  claim out.size == old out.size + shares.sum(share_size) + 1
+
   for share in shares { put_share(edit out, share) }
   out.push(end_of_list)
 }
@@ -222,7 +244,10 @@ fn read_message(edit input: Cursor) -> Message {
   match input.u8() {
     wire.opening_tag => :opening(read_digest(edit input))
     wire.answer_tag => :answer(read_digest(edit input))
-    wire.updates_tag => :updates(read_shares(edit input))
+    wire.updates_tag => {
+      ends = read_ends(edit input)
+      :updates(ends, read_shares(edit input))
+    }
     else => fail Malformed {}
   }
 }
@@ -250,6 +275,17 @@ fn read_entry(edit input: Cursor) -> Entry {
   generation = read_number(edit input)
   position = Position { generation, version: read_number(edit input) }
   Entry { publisher, position, heartbeat: read_number(edit input) }
+}
+
+fn read_end(edit input: Cursor) -> End {
+  claim every end: End {
+    if (old input.rest).starts_with(end_bytes(end)) {
+      succeeds and result == end and old input.rest == end_bytes(end) + input.rest
+    }
+  }
+
+  publisher = read_name(edit input)
+  End { publisher, generation: read_number(edit input) }
 }
 
 fn read_share(edit input: Cursor) -> Share {
@@ -311,6 +347,35 @@ fn read_entries(edit input: Cursor) -> List<Entry> {
     }
 
     found.push(read_entry(edit input))
+  }
+
+  _ = input.u8()
+  found
+}
+
+fn read_ends(edit input: Cursor) -> List<End> {
+  claim every ends: List<End> {
+    if (old input.rest).starts_with(ends_bytes(ends)) {
+      succeeds and result == ends and old input.rest == ends_bytes(ends) + input.rest
+    }
+  }
+
+  var found = List<End>()
+  while input.rest.first() != end_of_list {
+    decreases input.remaining()
+    invariant every ends: List<End> {
+      if (old input.rest).starts_with(ends_bytes(ends)) {
+        found.is_prefix_of(ends) and old input.rest == found.flat_map(end_bytes) + input.rest
+      }
+    }
+
+    prove every ends: List<End> {
+      if (old input.rest).starts_with(ends_bytes(ends)) {
+        found.size < ends.size and input.rest.starts_with(end_bytes(ends[found.size]))
+      }
+    }
+
+    found.push(read_end(edit input))
   }
 
   _ = input.u8()

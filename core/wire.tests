@@ -9,14 +9,16 @@ fn sample_updates(after: Version = 1, first: Version = 2, second: Version = 5) -
     Update { version: first, key: "k", value: "v" },
     Update { version: second, key: "", value: none },
   ]
-  :updates([Share { publisher: "a", delta: Delta { generation: 9, after, updates }, heartbeat: 8 }])
+  share = Share { publisher: "a", delta: Delta { generation: 9, after, updates }, heartbeat: 8 }
+  :updates([End { publisher: "e", generation: 3 }], [share])
 }
 
 // Nodes that run different releases have to agree on these.
 test "the bytes of each kind of message" {
   expect encode(:opening(sample_digest())) == [4, 1, 1, 's', 2, 3, 4, 1, 'a', 0xac, 2, 7, 8, 0]
   expect encode(:answer(sample_digest())) == [5, 1, 1, 's', 2, 3, 4, 1, 'a', 0xac, 2, 7, 8, 0]
-  expect encode(sample_updates()) == [6, 1, 'a', 9, 1, 8, 2, 1, 'k', 1, 1, 'v', 5, 0, 0, 0, 0]
+  expect encode(sample_updates())
+    == [6, 1, 'e', 3, 0, 1, 'a', 9, 1, 8, 2, 1, 'k', 1, 1, 'v', 5, 0, 0, 0, 0]
 }
 
 test "a digest reads back" (digest: Digest) {
@@ -24,7 +26,7 @@ test "a digest reads back" (digest: Digest) {
   expect decode(encode(:answer(digest))) == :answer(digest)
 }
 
-test "shares read back" (generated: List<Share>) {
+test "ends and shares read back" (ends: List<End>, generated: List<Share>) {
   var shares = copy generated
   for edit share in shares {
     after = share.delta.after
@@ -33,7 +35,7 @@ test "shares read back" (generated: List<Share>) {
     share.delta.updates.dedup_by(update => update.version)
   }
 
-  expect decode(encode(:updates(shares))) == :updates(shares)
+  expect decode(encode(:updates(ends, shares))) == :updates(ends, shares)
 }
 
 test "a number's size is right on both sides of each power of two" {

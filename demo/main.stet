@@ -28,6 +28,7 @@ fn describe(change: Change) -> Text {
     :deleted(key) => "{change.publisher}: {key} is gone"
     :down => "{change.publisher} is down"
     :up => "{change.publisher} is up"
+    :left => "{change.publisher} left"
   }
 }
 

@@ -83,7 +83,7 @@ fn follow(edit mirror: Map<Text, Facts>, change: Change) {
     :restarted => expect mirror.has(change.publisher)
     :set(key, value) => expect mirror[change.publisher].put(key, value) != value
     :deleted(key) => expect mirror[change.publisher].swap_remove(key) is not none
-    :down | :up => panic("nobody has ticked")
+    :down | :up | :left => panic("nobody has ticked")
   }
 }
 

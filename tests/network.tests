@@ -34,6 +34,10 @@ pub fn Network.tick(edit self, name: Name, times: Int = 1) {
   for _ in 0..times { @record(name, @nodes[name].tick()) }
 }
 
+pub fn Network.remove(edit self, remover: Name, member: Str) {
+  @record(remover, @nodes[remover].remove(member))
+}
+
 pub fn Network.exchange(edit self, opener: Name, peer: Name) {
   for reply in @deliver(@nodes[opener].start_exchange(), peer) {
     for last in @deliver(reply, opener) { expect @deliver(last, peer).is_empty() }

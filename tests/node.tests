@@ -59,7 +59,7 @@ test "a budget has to have room for the node's name" {
 
 test "the largest fact that's accepted gets through, and so does its deletion" {
   var ann = Node.new("ann", Int.max_value(), budget: 100), bob = Node.new("bob", 1, budget: 100)
-  key = "k".repeat(54)
+  key = "k".repeat(53)
   ann.set(key, "")
   expect ann.set(key, "v") fails TooLarge { needed_budget: 101 }
   exchange(edit bob, edit ann)
@@ -73,18 +73,18 @@ test "the largest fact that's accepted gets through, and so does its deletion" {
 test "the publisher's name counts toward the size of a fact" {
   size = each(1, 29)
   var node = Node.new("n".repeat(size), 1, budget: 250)
-  node.set("", "v".repeat(206 - size))
-  expect node.set("", "v".repeat(207 - size)) fails TooLarge { needed_budget: 251 }
-  expect node.get(node.name(), "") == "v".repeat(206 - size)
+  node.set("", "v".repeat(205 - size))
+  expect node.set("", "v".repeat(206 - size)) fails TooLarge { needed_budget: 251 }
+  expect node.get(node.name(), "") == "v".repeat(205 - size)
 }
 
 test "a node fills its digests and its updates to the last byte of the default budget" {
   var hub = Node.new("hub", 1), reader = Node.new("new", 1)
   expect hub.budget == 1200
 
-  // The message takes 2 bytes, the share 8, and each update 6 and its value.
+  // The message takes 3 bytes, the share 8, and each update 6 and its value.
   hub.set("a", "v".repeat(600))
-  hub.set("b", "v".repeat(578))
+  hub.set("b", "v".repeat(577))
   expect hub.receive(reader.start_exchange()).replies[0].size == 1200
 
   // The digest takes 3 bytes, the hub's entry 7 twice over, and each other entry 5 and its name.

@@ -1,0 +1,28 @@
+// Chooses the news of ended runs that goes in a message. A peer is only told of a run that its
+// digest lists, so the news stops taking room by itself once nobody holds that run.
+import ./digest { Digest, Entry }
+import ./view { End, View }
+import ./wire
+
+// An end that doesn't fit waits for the peer's next digest.
+pub fn select(view: View, peer: Digest, budget: Int) -> List<End> {
+  var ends = List<End>(), room = budget - wire.empty_updates_size
+  for end in owed(view, peer) {
+    size = wire.end_size(end)
+    if size > room { continue }
+    room -= size
+    ends.push(end)
+  }
+
+  ends
+}
+
+fn owed(view: View, peer: Digest) -> List<End> {
+  peer.entries.filter_map(entry => end_of(view, entry))
+}
+
+fn end_of(view: View, entry: Entry) -> End? {
+  generation = try view.ended.get(entry.publisher)
+  if entry.position.generation > generation { return none }
+  End { publisher: entry.publisher, generation }
+}

@@ -1,0 +1,115 @@
+import gossip { Name, NotDown }
+import ./network { Network }
+
+fn agreed_on_cat() -> Network {
+  var net = Network.of(["ann", "bob", "cat"])
+  net.nodes["cat"].set("zone", "west")
+  net.agree()
+  net
+}
+
+// ann has removed cat, and hasn't told bob, who holds one more of its facts than she did.
+fn with_cat_removed() -> Network {
+  var net = agreed_on_cat()
+  net.nodes["cat"].set("rack", "7")
+  net.talk("cat", "bob")
+  net.clear_news()
+  net.tick("ann", times: 3)
+  expect net.news("ann") == "bob down; cat down"
+  net.remove("ann", "cat")
+  expect net.news("ann") == `cat left; cat deleted("zone")`
+  net
+}
+
+test "only a member that's down can be removed" {
+  var net = agreed_on_cat()
+  var untouched = copy net.nodes["ann"]
+  expect net.remove("ann", each("cat", "ann", "zed", "")) fails NotDown {}
+  expect net.nodes["ann"].start_exchange() == untouched.start_exchange()
+  net.talk("ann", "bob")
+  expect net.news("ann") == "" and net.news("bob") == ""
+}
+
+test "a stale peer is told of a removal, and doesn't bring the member back" {
+  var net = with_cat_removed()
+  expect net.remove("ann", "cat") fails NotDown {}
+  net.talk("ann", "bob")
+  expect net.news("ann") == ""
+  expect net.news("bob") == `cat left; cat deleted("zone"); cat deleted("rack")`
+
+  name: Name = each("ann", "bob")
+  net.replay(name)
+  expect net.news(name) == ""
+  node = net.nodes[name]
+  expect node.publishers() == ["ann", "bob"] and not node.up_members().has("cat")
+  expect node.facts("cat") is none and node.position("cat") is none
+  expect node.get("cat", "zone") is none
+}
+
+// ann holds cat's generation 1, and dan its generation 3. bob has removed its generation 2.
+fn with_three_runs() -> Network {
+  var net = Network.of(["ann", "bob", "dan"])
+  for index, holder in net.nodes.keys() {
+    net.start("cat", generation: index + 1)
+    net.nodes["cat"].set("run {index + 1}", "")
+    net.talk("cat", holder)
+  }
+
+  net.tick("bob", times: 3)
+  net.remove("bob", "cat")
+  net.clear_news()
+  net
+}
+
+fn news_of_cat(edit net: Network, reader: Name) -> Text {
+  net.reports[reader].retain(line => line.starts_with("cat "))
+  net.news(reader)
+}
+
+test "an end takes the earlier runs with it, and leaves a later one alone" {
+  var net = with_three_runs()
+  net.talk("bob", "ann")
+  expect news_of_cat(edit net, "ann") == `cat left; cat deleted("run 1")`
+  net.talk("bob", "dan")
+  net.replay("dan")
+  expect news_of_cat(edit net, "dan") == ""
+  expect news_of_cat(edit net, "bob") == `cat joined; cat set("run 3", "")`
+}
+
+test "an end is still passed on by a node that holds a later run" {
+  var net = with_three_runs()
+  net.talk("bob", "dan")
+  net.talk("bob", "ann")
+  expect news_of_cat(edit net, "ann")
+    == `cat left; cat deleted("run 1"); cat joined; cat set("run 3", "")`
+}
+
+test "ends that don't fit in one message follow in later ones" {
+  var net = Network.of(["bob"])
+  net.start("ann", budget: 108)
+  names = List.filled_by(40, index => Name("node {index}"))
+  for name in names {
+    net.start(name)
+    net.talk(name, "bob")
+  }
+
+  for _ in 0..50 { net.talk("ann", "bob") }
+  net.tick("ann", times: 3)
+  for name in names { net.remove("ann", name) }
+  net.exchange("ann", "bob")
+  expect 2 < net.nodes["bob"].publishers().size < 42
+  net.talk("ann", "bob")
+  expect net.nodes["bob"].publishers() == ["ann", "bob"]
+}
+
+test "a name that's too long doesn't hold back news of an end" {
+  var net = agreed_on_cat()
+  net.start("dan", budget: 96)
+  net.agree()
+  net.start("a long name")
+  net.talk("a long name", "ann")
+  net.tick("ann", times: 3)
+  net.remove("ann", "cat")
+  net.exchange("ann", "dan")
+  expect net.news("dan") == `cat left; cat deleted("zone")`
+}
