@@ -72,6 +72,8 @@ pub type Refusal =
   // The peer knows of another run with this node's name, and so would ignore this one's updates.
   // Stop if that's a live node. Otherwise start again with a generation above the one given here.
   | superseded(Generation)
+  // This node's run was removed. Start again with a generation above the one given here.
+  | removed(Generation)
 
 Refusal is Shown {
   fn text(self) -> Text {
@@ -80,6 +82,7 @@ Refusal is Shown {
       :name_too_long(reason) => "a publisher's name is too long: {reason}"
       :superseded(generation) =>
         "another run with this node's name has used generation {generation}"
+      :removed(generation) => "this node was removed, and needs a generation above {generation}"
     }
   }
 }
@@ -310,6 +313,10 @@ fn Node.refusal(self, message: wire.Message) -> Refusal? {
       :superseded(entry.position.generation)
     }
     :updates(ends, shares) => {
+      if ends.first_where(end => @view.is_ended_by(end)) is some(end) {
+        return :removed(end.generation)
+      }
+
       if not ends.is_empty() { return none }
       needed_budget = try shares.map(share => wire.budget_for_name(share.publisher)).min()
       if needed_budget > @budget { :name_too_long(TooLarge { needed_budget }) } else { none }

@@ -17,8 +17,15 @@ pub fn select(view: View, peer: Digest, budget: Int) -> List<End> {
   ends
 }
 
+// The peer's own end comes first, so that it's told even if its entries leave it out.
 fn owed(view: View, peer: Digest) -> List<End> {
-  peer.entries.filter_map(entry => end_of(view, entry))
+  var ends = List<End>()
+  if end_of(view, peer.sender) is some(end) { ends.push(end) }
+  for entry in peer.entries {
+    if end_of(view, entry) is some(end) and entry != peer.sender { ends.push(end) }
+  }
+
+  ends
 }
 
 fn end_of(view: View, entry: Entry) -> End? {

@@ -91,6 +91,11 @@ pub fn View.has_ended(self, publisher: Name, generation: Generation) -> Bool {
   @ended.get(publisher) is some(latest) and generation <= latest
 }
 
+// Whether this is news that the owner's own run has ended.
+pub fn View.is_ended_by(self, end: End) -> Bool {
+  end.publisher == @owner and end.generation >= @own().generation
+}
+
 // Takes in news of ends, and returns what they changed, in order.
 pub fn View.end_runs(edit self, ends: [End]) -> List<Change> {
   var changes = List<Change>()

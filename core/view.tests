@@ -34,3 +34,9 @@ test "a share about the owner doesn't hold back the ones after it" {
   _ = view.apply([first_share("ann", 2), first_share("bob", 1)])
   expect view.replicas["bob"].get("zone") == "east"
 }
+
+test "news of an end can't change the owner's facts" {
+  var view = View.new("ann", 1, patience: 3)
+  expect view.end_runs([End { publisher: "ann", generation: each(0, 1, 2) }]).is_empty()
+  expect view == View.new("ann", 1, patience: 3)
+}

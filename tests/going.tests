@@ -113,3 +113,46 @@ test "a name that's too long doesn't hold back news of an end" {
   net.exchange("ann", "dan")
   expect net.news("dan") == `cat left; cat deleted("zone")`
 }
+
+fn told_removed(generation: Int) -> Text {
+  "refused: this node was removed, and needs a generation above {generation}"
+}
+
+test "a removed node that's still running is told so, and can start again" {
+  var net = with_cat_removed()
+  net.talk("ann", "bob")
+  net.clear_news()
+  net.talk("cat", "bob")
+  expect net.reports["cat"] == List.filled(3, told_removed(1)) and net.news("bob") == ""
+  expect net.nodes["cat"].facts("cat") == Map.of_pairs([("zone", "west"), ("rack", "7")])
+
+  net.start("cat", generation: 2)
+  net.nodes["cat"].set("zone", "north")
+  net.talk("cat", "bob")
+  expect net.news("bob") == `cat joined; cat set("zone", "north")`
+  expect net.nodes["bob"].up_members().has("cat")
+
+  // What was sent to the old run doesn't concern the new one.
+  net.clear_news()
+  net.replay("cat")
+  expect net.news("cat") == ""
+}
+
+test "an earlier run is told to exceed the one that was removed" {
+  var net = with_three_runs()
+  net.start("cat", generation: 1)
+  net.exchange("bob", "cat")
+  expect net.news("cat") == told_removed(2)
+}
+
+test "a removed node is told in every exchange, however few names fit in its digests" {
+  var net = Network.of(List.filled_by(30, index => Name("node {index}")), budget: 108)
+  net.agree()
+  net.tick("node 0", times: 3)
+  for index in 1..30 { net.remove("node 0", "node {index}") }
+  net.clear_news()
+  for _ in 0..20 {
+    net.exchange("node 1", "node 0")
+    expect net.news("node 1") == told_removed(1)
+  }
+}
