@@ -57,6 +57,13 @@ TooLarge is Shown {
   }
 }
 
+// A node that has left takes no new facts.
+pub data HasLeft {}
+
+HasLeft is Shown {
+  fn text(self) -> Text { "this node has left its cluster" }
+}
+
 // Only a member that the node holds as down can be removed.
 pub data NotDown {}
 
@@ -115,10 +122,11 @@ pub fn Node.name(self) -> Str { @view.owner }
 
 // Publishes a fact about this node. One that might not fit in a message is refused, since it would
 // hold back every later update.
-pub fn Node.set(edit self, key: Str, value: Str) fails TooLarge {
-  claim fails == (wire.budget_for_fact(@name(), key, value) > @budget)
+pub fn Node.set(edit self, key: Str, value: Str) fails TooLarge | HasLeft {
+  claim fails == (@view.has_left or wire.budget_for_fact(@name(), key, value) > @budget)
   claim if succeeds { @has_published(old self, key, value) } else { identical(self, old self) }
 
+  if @view.has_left { fail HasLeft {} }
   needed_budget = wire.budget_for_fact(@view.owner, key, value)
   if needed_budget > @budget { fail TooLarge { needed_budget } }
   @view.publish(key, value)
@@ -161,6 +169,9 @@ pub fn Node.up_members(self) -> List<Name> {
 // Call this once a round. It makes a new heartbeat, and returns a `down` for each member with which
 // this node's patience has just run out, in order of name.
 pub fn Node.tick(edit self) -> List<Change> { @view.tick() }
+
+// Ends this node's run. Keep exchanging for a few rounds, so that the news gets out.
+pub fn Node.leave(edit self) { @view.leave() }
 
 // Ends the run that this node holds of a down member. Returns `left`, and a `deleted` for each
 // fact.

@@ -17,9 +17,14 @@ pub fn select(view: View, peer: Digest, budget: Int) -> List<End> {
   ends
 }
 
-// The peer's own end comes first, so that it's told even if its entries leave it out.
+// The ends of the two nodes themselves come first, whatever the digest lists. A node that has left
+// may not get to talk to anyone else, and one that was removed has to find out.
 fn owed(view: View, peer: Digest) -> List<End> {
   var ends = List<End>()
+  if view.has_left {
+    ends.push(End { publisher: view.owner, generation: view.own().generation })
+  }
+
   if end_of(view, peer.sender) is some(end) { ends.push(end) }
   for entry in peer.entries {
     if end_of(view, entry) is some(end) and entry != peer.sender { ends.push(end) }

@@ -3,7 +3,7 @@
 import random { Rng }
 import ./digest { Digest }
 import ./replica { Delta, Position, Replica, Update, Version, last_version }
-import ./traffic { can_help }
+import ./traffic { can_help, is_wanted }
 import ./view { Name, Share, View }
 import ./wire
 
@@ -26,12 +26,13 @@ pub fn select(view: View, digest: Digest, budget: Int, edit rng: Rng) -> List<Sh
 
   // Each share is of use to the peer.
   claim every share in result {
-    digest.covers(share.publisher) and share.delta.advances(digest.position(share.publisher))
+    is_wanted(share.publisher, view, digest)
+      and share.delta.advances(digest.position(share.publisher))
   }
 
   // Nothing that the peer could take next is left out, unless there's no room for it.
   claim every name, held in view.replicas {
-    if digest.covers(name) and held.is_ahead_of(digest.position(name)) {
+    if is_wanted(name, view, digest) and held.is_ahead_of(digest.position(name)) {
       is_served(
         result,
         held,
@@ -49,7 +50,7 @@ pub fn select(view: View, digest: Digest, budget: Int, edit rng: Rng) -> List<Sh
 
   // Nor do those shares take room that a publisher who's further behind could have used.
   claim every name, held in view.replicas {
-    if digest.covers(name) and held.is_ahead_of(digest.position(name)) {
+    if is_wanted(name, view, digest) and held.is_ahead_of(digest.position(name)) {
       had_its_turn(
         result,
         view,
@@ -67,14 +68,14 @@ pub fn select(view: View, digest: Digest, budget: Int, edit rng: Rng) -> List<Sh
 fn find_lags(view: View, digest: Digest) -> List<Lag> {
   claim every lag in result { lag.is_between(view, digest) }
   claim every name, held in view.replicas {
-    if digest.covers(name) and held.is_ahead_of(digest.position(name)) {
+    if is_wanted(name, view, digest) and held.is_ahead_of(digest.position(name)) {
       result.has(lag_of(name, held, digest.position(name)))
     }
   }
 
   positions = digest.positions()
   view.replicas.filter_map((publisher, held) => {
-    if digest.covers(publisher) {
+    if digest.covers(publisher) and view.passes_on(publisher) {
       find_lag(publisher, held, positions.get(publisher))
     } else {
       none
@@ -205,7 +206,7 @@ spec fn lag_of(publisher: Name, held: Replica, peer: Position?) -> Lag {
 
 spec fn Lag.is_between(self, view: View, digest: Digest) -> Bool {
   peer = digest.position(@publisher)
-  digest.covers(@publisher)
+  is_wanted(@publisher, view, digest)
     and view.replicas.get(@publisher) is some(held)
     and held.is_ahead_of(peer)
     and self == lag_of(@publisher, held, peer)

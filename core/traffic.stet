@@ -41,10 +41,15 @@ pub spec fn advances(bytes: [u8], sender: View, peer: Digest) -> Bool {
   }
 }
 
+// The digest asks about this publisher, who isn't an owner that has left.
+pub spec fn is_wanted(name: Name, view: View, peer: Digest) -> Bool {
+  peer.covers(name) and (name != view.owner or not view.has_left)
+}
+
 // The digest's sender is behind on a publisher that it covers, and that this budget can relay.
 pub spec fn can_help(budget: Int, view: View, peer: Digest) -> Bool {
   any name, held in view.replicas {
-    peer.covers(name)
+    is_wanted(name, view, peer)
       and held.is_ahead_of(peer.position(name))
       and can_relay(budget, name, held.updates)
   }

@@ -23,6 +23,7 @@ pub type View {
   // The latest generation of each other publisher that's known to have ended. It's kept for good,
   // since a message can be any age.
   pub readonly ended: Map<Name, Generation> = Map(),
+  pub readonly has_left: Bool = false,
 }
   claim @replicas.has(@owner)
 
@@ -48,6 +49,11 @@ pub fn View.publish(edit self, key: Str, value: Str?) {
 
   @replicas[@owner].publish(key, value)
 }
+
+pub fn View.leave(edit self) { @has_left = true }
+
+// An owner that has left keeps its facts, but they're of no use to a peer.
+pub fn View.passes_on(self, publisher: Name) -> Bool { not (@has_left and publisher == @owner) }
 
 // Makes a new heartbeat, and returns who has gone down, in order of name.
 pub fn View.tick(edit self) -> List<Change> {
@@ -91,9 +97,9 @@ pub fn View.has_ended(self, publisher: Name, generation: Generation) -> Bool {
   @ended.get(publisher) is some(latest) and generation <= latest
 }
 
-// Whether this is news that the owner's own run has ended.
+// Whether this is news that the owner's own run has ended. It isn't to one that has left.
 pub fn View.is_ended_by(self, end: End) -> Bool {
-  end.publisher == @owner and end.generation >= @own().generation
+  not @has_left and end.publisher == @owner and end.generation >= @own().generation
 }
 
 // Takes in news of ends, and returns what they changed, in order.

@@ -1,4 +1,4 @@
-import gossip { Name, NotDown }
+import gossip { HasLeft, Name, NotDown }
 import ./network { Network }
 
 fn agreed_on_cat() -> Network {
@@ -154,5 +154,49 @@ test "a removed node is told in every exchange, however few names fit in its dig
   for _ in 0..20 {
     net.exchange("node 1", "node 0")
     expect net.news("node 1") == told_removed(1)
+  }
+}
+
+test "news of leaving spreads through a relay, and a newcomer hears nothing of it" {
+  var net = agreed_on_cat()
+  for _ in 0..each(1, 2) { net.nodes["cat"].leave() }
+  expect net.nodes["cat"].set("rack", "7") fails HasLeft {}
+  net.talk("cat", "bob")
+  net.talk("bob", "ann")
+  expect net.news("cat") == "" and net.nodes["cat"].facts("cat") == Map.of_pairs([("zone", "west")])
+
+  name: Name = each("ann", "bob")
+  expect net.news(name) == `cat left; cat deleted("zone")`
+  net.replay(name)
+  expect net.news(name) == "" and net.nodes[name].publishers() == ["ann", "bob"]
+
+  net.sent.clear()
+  net.start("dan")
+  net.talk("dan", "ann")
+  expect news_of_cat(edit net, "dan") == ""
+  expect not net.sent.any(message => message.contains("cat"))
+}
+
+test "a node that never held a member passes on the news that it left" {
+  var net = agreed_on_cat()
+  net.nodes["cat"].leave()
+  net.start("dan")
+  net.sent.clear()
+  net.talk("cat", "dan")
+  expect not net.sent.any(message => message.contains("west"))
+
+  net.talk("dan", "ann")
+  expect news_of_cat(edit net, "dan") == ""
+  expect news_of_cat(edit net, "ann") == `cat left; cat deleted("zone")`
+}
+
+test "one exchange tells a peer of leaving, however few names fit in its digests" {
+  names = List.filled_by(30, index => Name("node {index}"))
+  var net = Network.of(names, budget: 108)
+  net.agree()
+  net.nodes["node 0"].leave()
+  for index, peer in names[1..] {
+    if index % 2 == 0 { net.exchange("node 0", peer) } else { net.exchange(peer, "node 0") }
+    expect net.news(peer) == "node 0 left"
   }
 }
