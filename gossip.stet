@@ -202,7 +202,7 @@ pub fn Node.receive(edit self, bytes: [u8]) -> Received fails Refusal {
   claim terminates
   claim if fails { identical(self, old self) }
   claim @view.is_no_older_than(old @view)
-  claim @view.own() == (old @view).own()
+  claim @view.own() == (old @view).own() and @view.has_left == old @view.has_left
   claim if succeeds { mirror.are_exact(result.changes, old @view, @view) }
   claim if succeeds {
     every reply in result.replies { reply.size <= @budget }
@@ -214,8 +214,12 @@ pub fn Node.receive(edit self, bytes: [u8]) -> Received fails Refusal {
 
   // A message is refused just when there's a reason, and for the reason that's given.
   claim (fails :malformed) == (wire.decode(bytes) is none)
-  claim if wire.decode(bytes) is some(:updates(_, shares)) {
-    if shares.is_empty() or shares.any(share => wire.budget_for_name(share.publisher) <= @budget) {
+  claim if wire.decode(bytes) is some(:updates(ends, shares)) {
+    if any generation: Generation { (old self).is_removed(ends, generation) } {
+      fails :removed(generation) and @is_removed(ends, generation)
+    } else if not ends.is_empty()
+        or shares.is_empty()
+        or shares.any(share => wire.budget_for_name(share.publisher) <= @budget) {
       succeeds
     } else {
       fails :name_too_long(_)
@@ -256,11 +260,16 @@ pub fn Node.receive(edit self, bytes: [u8]) -> Received fails Refusal {
     }
   }
 
-  // A digest changes nothing, and gets updates if its sender lacks any that this node can relay.
+  // A digest changes no fact, and gets updates if its sender lacks any that this node can relay.
   claim if succeeds and wire.decode(bytes) is some(:opening(peer) | :answer(peer)) {
-    identical(@view, old @view)
-      and (not traffic.can_help(@budget, @view, peer)
+    @view.has_facts_of(old @view)
+      and (not (@view.has_left or traffic.can_help(@budget, @view, peer))
         or (result.replies.first() is some(reply) and traffic.advances(reply, @view, peer)))
+  }
+
+  // It learns of just the ends that are in the message.
+  claim if succeeds and wire.decode(bytes) is some(:updates(ends, _)) {
+    @view.has_added_ends(old @view, ends)
   }
 
   // Nothing crosses a restart.
@@ -269,8 +278,9 @@ pub fn Node.receive(edit self, bytes: [u8]) -> Received fails Refusal {
   }
 
   // News of a restart is taken, and so are all updates that start where the view has got to,
-  // whatever else is in the message, if this node can list their publisher.
-  claim if wire.decode(bytes) is some(:updates(_, shares)) {
+  // whatever else is in the message, if this node can list their publisher and neither's run has
+  // ended.
+  claim if wire.decode(bytes) is some(:updates(_, shares)) and not fails :removed(_) {
     every share in shares {
       wire.budget_for_name(share.publisher) > @budget or @view.has_used(share, old @view)
     }
@@ -304,8 +314,7 @@ pub fn Node.receive(edit self, bytes: [u8]) -> Received fails Refusal {
     }
     // Peers keep sending a publisher that this node can't list, so it mustn't hold back the rest.
     :updates(ends, shares) => {
-      var changes = @view.end_runs(ends)
-      changes.append(@view.apply(shares.filter(share => @can_list(share.publisher))))
+      changes = @view.apply_news(ends, shares.filter(share => @can_list(share.publisher)))
       skipped = shares.map(share => share.publisher).filter(name => not @can_list(name))
       Received { replies: [], changes, skipped }
     }
@@ -342,11 +351,16 @@ fn Node.updates_for(edit self, peer: Digest) -> List<List<u8>> {
   claim identical(@view, old @view)
   claim result.size <= 1 and every reply in result { traffic.is_updates(reply) }
   claim every reply in result { reply.size <= @budget and traffic.is_cut_from(reply, @view) }
-  claim if traffic.can_help(@budget, @view, peer) {
+  claim if @view.has_left or traffic.can_help(@budget, @view, peer) {
     result.size == 1 and traffic.advances(result[0], @view, peer)
   }
 
   ends = notices.select(@view, peer, @budget)
+  prove if @view.has_left {
+    traffic.is_owed(End { publisher: @view.owner, generation: @view.own().generation }, @view, peer)
+  }
+
+  prove every end in ends { @view.knows_of(end) }
   shares = selection.select(@view, peer, @budget - ends.sum(wire.end_size), edit @rng)
   if ends.is_empty() and shares.is_empty() { [] } else { [wire.encode(:updates(ends, shares))] }
 }
@@ -376,4 +390,11 @@ spec fn Node.is_superseded(self, peer: Digest, generation: Generation) -> Bool {
       and entry.position > @view.own().position()
       and entry.position.generation == generation
   }
+}
+
+// This node hasn't left, and one of the ends is of its run or a later one, in that generation.
+spec fn Node.is_removed(self, ends: [End], generation: Generation) -> Bool {
+  not @view.has_left
+    and generation >= @view.own().generation
+    and ends.has(End { publisher: @view.owner, generation })
 }

@@ -1,11 +1,11 @@
 // The proofs that a digest never hides a gap and that gossip never stalls, for a whole cluster of
 // real nodes. `Cluster` has a method for each thing that can happen, and each has to keep the
 // type's claims, so they hold after any series of them.
-import ./gossip { Generation, Name, Node }
+import ./gossip { Generation, Name, Node, Patience }
 import ./core/digest { Digest, Entry }
 import ./core/replica { Replica }
-import ./core/traffic { advances, can_relay_message, can_relay_view, follows, is_cut_from }
-import ./core/view { Share, View }
+import ./core/traffic { advances, can_relay_message, can_relay_view, follows, is_cut_from, is_owed }
+import ./core/view { End, Share, View }
 import ./core/wire
 
 // No message ever leaves `sent`, and any of them can be delivered to anyone at any time. That
@@ -40,10 +40,16 @@ spec fn source_of(nodes: Map<Name, Node>, name: Name) -> Replica {
 pub fn Cluster.new(budget: Size) -> Cluster { Cluster { shared_budget: budget } }
 
 // Starts or restarts a node. The proof assumes that its generation rises.
-pub fn Cluster.start(edit self, name: Name, generation: Generation, budget: Size) {
+pub fn Cluster.start(
+  edit self,
+  name: Name,
+  generation: Generation,
+  budget: Size,
+  patience: Patience,
+) {
   require not @nodes.has(name) or generation > @nodes[name].view.own().generation
 
-  @nodes[name] = Node.new(name, generation, budget)
+  @nodes[name] = Node.new(name, generation, budget, patience)
   if @shared_budget != budget { @shared_budget = none }
 }
 
@@ -71,15 +77,29 @@ pub fn Cluster.start_exchange(edit self, name: Name) {
 pub fn Cluster.deliver(edit self, index: Size, name: Name) {
   require index < @sent.size and @nodes.has(name)
 
-  // No honest message is refused, unless the budgets differ and its names are too long.
-  claim succeeds or (@shared_budget is none and fails :name_too_long(_))
+  // No honest message is refused, unless it tells of this node's removal, or the budgets differ and
+  // its names are too long.
+  claim succeeds or fails :removed(_) or (@shared_budget is none and fails :name_too_long(_))
   claim if succeeds and wire.decode(old @sent[index]) is some(:opening(_)) {
     @sent.size > old @sent.size
   }
 
   claim every bytes in @sent[(old @sent).size..] { @hides_no_gap(@nodes[name], bytes) }
 
+  prove follows(@sent[index], name, source_of(@nodes, name))
   replies = @nodes[name].receive(@sent[index]).replies
+  prove every bytes in replies { is_cut_from(bytes, @nodes[name].view) }
+  prove every other: Name { source_of(@nodes, other) == source_of(old @nodes, other) }
+  prove every other: Name { @nodes[name].view.follows(other, source_of(@nodes, other)) }
+  prove every other: Name {
+    every bytes in replies { follows(bytes, other, source_of(@nodes, other)) }
+  }
+
+  prove if @shared_budget is some(budget) {
+    can_relay_view(budget, @nodes[name].view)
+      and every bytes in replies { can_relay_message(budget, bytes) }
+  }
+
   @sent.extend(replies)
   prove every bytes in replies { @hides_no_gap(@nodes[name], bytes) } by {
     a_digest_hides_no_gap(self, name, bytes)
@@ -113,8 +133,9 @@ pub proof fn the_same_position_means_the_same_facts(cluster: Cluster, reader: Na
 }
 
 // Gossip never stalls. If a reader's digest covers a publisher on which a peer is ahead of it, then
-// the peer's first reply takes the reader further with some publisher. That holds in either half of
-// an exchange.
+// the peer's first reply takes the reader further with some publisher, or tells it of an end that's
+// new to it. That holds in either half of an exchange, unless the peer still holds a run that the
+// reader knows to have ended, or knows that the reader's has.
 pub fn a_reply_makes_progress(
   cluster: Cluster,
   reader_name: Name,
@@ -125,15 +146,15 @@ pub fn a_reply_makes_progress(
   require cluster.nodes.has(reader_name) and cluster.nodes.has(peer_name)
   spec before = cluster.nodes[reader_name].view
   proved require cluster.shared_budget is not none and digest.describes(before)
-  claim succeeds
-  claim if any name: Name {
-    digest.covers(name) and cluster.nodes[peer_name].view.is_ahead_of(before, name)
-  } {
-    succeeds and any name: Name { result.view.is_ahead_of(before, name) }
+  spec source = cluster.nodes[peer_name].view
+  claim succeeds or source.has_ended(reader_name, before.own().generation)
+  claim if not source.has_ended(reader_name, before.own().generation)
+      and not is_stale(source, before)
+      and any name: Name { digest.covers(name) and source.is_ahead_of(before, name) } {
+    succeeds and has_learned(result.view, before, source)
   }
 
   var reader = copy cluster.nodes[reader_name], peer = copy cluster.nodes[peer_name]
-  spec source = peer.view
   proof nobody_is_ahead_of_a_publisher(cluster, peer_name, reader_name)
   proof nobody_is_ahead_of_a_publisher(cluster, reader_name, peer_name)
   proof a_digest_gives_each_position(digest, before)
@@ -147,19 +168,73 @@ pub fn a_reply_makes_progress(
   reply = peer.receive(bytes).replies.first() else return reader
   prove is_cut_from(reply, peer.view)
   prove if cluster.shared_budget is some(budget) { can_relay_message(budget, reply) }
-  _ = reader.receive(reply)
-  prove if advances(reply, source, digest) {
-    any name: Name { reader.view.is_ahead_of(before, name) }
-  } by {
-    if wire.decode(reply) is some(:updates(_, shares)) {
-      prove shares.size > 0 and shares[0].is_cut_from(source)
-      prove shares[0].delta.advances(before.position(shares[0].publisher))
-      only_a_node_that_is_ahead_can_advance_one(shares[0], source, before)
-      prove reader.view.is_ahead_of(before, shares[0].publisher)
-    }
+  prove peer.view.has_facts_of(source)
+  prove is_stale(peer.view, before) == is_stale(source, before)
+  prove every end: End { peer.view.knows_of(end) == source.knows_of(end) }
+  prove every name: Name {
+    peer.view.is_ahead_of(before, name) == source.is_ahead_of(before, name)
   }
 
+  take_reply(edit reader, reply, peer.view, digest)
   reader
+}
+
+fn take_reply(edit reader: Node, reply: [u8], sender: View, digest: Digest) {
+  proved require is_cut_from(reply, sender) and can_relay_message(reader.budget, reply)
+  proved require digest.describes(reader.view)
+    and not sender.is_ahead_of(reader.view, reader.view.owner)
+  proved require sender.owner != reader.view.owner or sender.has_left == reader.view.has_left
+  spec before = old reader.view
+  claim succeeds or sender.has_ended(before.owner, before.own().generation)
+  claim if succeeds
+      and sender.owner != before.owner
+      and advances(reply, sender, digest)
+      and not is_stale(sender, before)
+      and not sender.has_ended(before.owner, before.own().generation) {
+    has_learned(reader.view, before, sender)
+  }
+
+  _ = reader.receive(reply)
+  prove if sender.owner != before.owner
+      and advances(reply, sender, digest)
+      and not is_stale(sender, before)
+      and not sender.has_ended(before.owner, before.own().generation) {
+    has_learned(reader.view, before, sender)
+  } by {
+    if wire.decode(reply) is some(:updates(ends, shares)) {
+      if ends.size > 0 {
+        prove is_owed(ends[0], sender, digest)
+        an_end_that_is_owed_is_news(ends[0], sender, before, digest)
+        prove reader.view.has_ended(ends[0].publisher, ends[0].generation)
+      } else {
+        prove shares.size > 0 and shares[0].is_cut_from(sender)
+        prove shares[0].delta.advances(before.position(shares[0].publisher))
+        only_a_node_that_is_ahead_can_advance_one(shares[0], sender, before)
+        prove not reader.view.has_ended(shares[0].publisher, shares[0].delta.generation)
+        prove reader.view.is_ahead_of(before, shares[0].publisher)
+      }
+    }
+  }
+}
+
+spec fn is_stale(peer: View, reader: View) -> Bool {
+  any name, held in peer.replicas { reader.has_ended(name, held.generation) }
+}
+
+spec fn has_learned(after: View, before: View, peer: View) -> Bool {
+  (any name: Name { after.is_ahead_of(before, name) }) or any end: End {
+    peer.knows_of(end)
+      and after.has_ended(end.publisher, end.generation)
+      and not before.has_ended(end.publisher, end.generation)
+  }
+}
+
+proof fn an_end_that_is_owed_is_news(end: End, peer: View, reader: View, digest: Digest) {
+  require is_owed(end, peer, digest) and digest.describes(reader) and not is_stale(peer, reader)
+  claim not reader.has_ended(end.publisher, end.generation)
+  claim if end.publisher == reader.owner and peer.owner != reader.owner {
+    end.generation >= reader.own().generation
+  }
 }
 
 proof fn only_a_node_that_is_ahead_can_advance_one(share: Share, sender: View, reader: View) {

@@ -50,7 +50,8 @@ pub spec fn after_changes(start: Seen, changes: [Change], publisher: Name, key: 
 }
 
 // Each change is news, and together they turn the one view into the other. A known publisher is
-// reported as restarted just when its generation rose.
+// reported as left just when its run ended, and otherwise as restarted just when its generation
+// rose.
 pub spec fn are_exact(changes: [Change], before: View, after: View) -> Bool {
   (every name: Name {
     every key: Text {
@@ -58,9 +59,12 @@ pub spec fn are_exact(changes: [Change], before: View, after: View) -> Bool {
     }
   })
     and every name, earlier in before.replicas {
-      after.replicas.get(name) is some(later)
-        and changes.has(Change { publisher: name, event: :restarted })
-          == (later.generation > earlier.generation)
+      has_gone = after.has_ended(name, earlier.generation)
+      changes.has(Change { publisher: name, event: :left }) == has_gone
+        and (has_gone
+          or (after.replicas.get(name) is some(later)
+            and changes.has(Change { publisher: name, event: :restarted })
+              == (later.generation > earlier.generation)))
     }
 }
 
@@ -68,7 +72,10 @@ pub spec fn are_exact(changes: [Change], before: View, after: View) -> Bool {
 pub spec fn adds(changes: [Change], earlier: [Change], publisher: Name, events: [Event]) -> Bool {
   every name: Name {
     restart = Change { publisher: name, event: :restarted }
+    departure = Change { publisher: name, event: :left }
     changes.has(restart) == (earlier.has(restart) or (name == publisher and events.has(:restarted)))
+      and changes.has(departure)
+        == (earlier.has(departure) or (name == publisher and events.has(:left)))
       and every key: Text {
         every start: Seen {
           seen = after_changes(start, earlier, name, key)
@@ -77,4 +84,36 @@ pub spec fn adds(changes: [Change], earlier: [Change], publisher: Name, events: 
         }
       }
   }
+}
+
+pub proof fn exact_changes_add_up(
+  first: [Change],
+  second: [Change],
+  start: View,
+  middle: View,
+  end: View,
+) {
+  require are_exact(first, start, middle) and middle.is_no_older_than(start)
+  require are_exact(second, middle, end) and end.is_no_older_than(middle)
+  require middle.has_only_lost_runs_of(start) or identical(end.ended, middle.ended)
+  claim are_exact(first + second, start, end)
+
+  prove every name: Name {
+    every key: Text {
+      after_changes(in_view(start, name, key), first + second, name, key) == in_view(end, name, key)
+    }
+  } by {
+    changes_replay_in_turn(in_view(start, name, key), first, second, name, key)
+  }
+}
+
+proof fn changes_replay_in_turn(
+  start: Seen,
+  first: [Change],
+  second: [Change],
+  name: Name,
+  key: Str,
+) {
+  claim after_changes(start, first + second, name, key)
+    == after_changes(after_changes(start, first, name, key), second, name, key)
 }

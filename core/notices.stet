@@ -1,13 +1,29 @@
 // Chooses the news of ended runs that goes in a message. A peer is only told of a run that its
 // digest lists, so the news stops taking room by itself once nobody holds that run.
 import ./digest { Digest, Entry }
+import ./traffic { is_owed }
 import ./view { End, View }
 import ./wire
 
 // An end that doesn't fit waits for the peer's next digest.
 pub fn select(view: View, peer: Digest, budget: Int) -> List<End> {
+  require budget >= wire.empty_updates_size
+  claim wire.empty_updates_size + result.sum(wire.end_size) <= budget
+  claim every end in result { is_owed(end, view, peer) }
+
+  // None is left out unless there's no room for it.
+  claim every end: End {
+    if is_owed(end, view, peer) and not result.has(end) {
+      wire.empty_updates_size + result.sum(wire.end_size) + wire.end_size(end) > budget
+    }
+  }
+
   var ends = List<End>(), room = budget - wire.empty_updates_size
-  for end in owed(view, peer) {
+  candidates = owed(view, peer)
+  for index, end in candidates {
+    invariant 0 <= room == budget - wire.empty_updates_size - ends.sum(wire.end_size)
+    invariant every done in candidates[..index] { ends.has(done) or wire.end_size(done) > room }
+
     size = wire.end_size(end)
     if size > room { continue }
     room -= size
@@ -20,6 +36,8 @@ pub fn select(view: View, peer: Digest, budget: Int) -> List<End> {
 // The ends of the two nodes themselves come first, whatever the digest lists. A node that has left
 // may not get to talk to anyone else, and one that was removed has to find out.
 fn owed(view: View, peer: Digest) -> List<End> {
+  claim every end: End { result.has(end) == is_owed(end, view, peer) }
+
   var ends = List<End>()
   if view.has_left {
     ends.push(End { publisher: view.owner, generation: view.own().generation })

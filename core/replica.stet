@@ -75,7 +75,7 @@ pub fn Replica.facts(self) -> Map<Text, Text> {
 
 // Gives a change the next version, unless it changes nothing. Only the publisher may call this.
 pub fn Replica.publish(edit self, key: Str, value: Str?) {
-  claim @generation == old @generation
+  claim @generation == old @generation and @pulse == old @pulse
   claim @is_no_older_than(old self)
   claim @get(key) == value
   claim every update in @updates {
@@ -113,7 +113,8 @@ pub fn Replica.apply(edit self, delta: Delta) -> List<Event> {
       == mirror.in_replica(self, key)
   }
 
-  claim result.has(:restarted) == (@generation > old @generation)
+  claim result.has(:restarted) == (@generation > old @generation) and not result.has(:left)
+  claim @pulse == if @generation > old @generation { Pulse {} } else { old @pulse }
 
   claim @has_taken(delta)
 
@@ -145,7 +146,7 @@ pub fn Replica.apply(edit self, delta: Delta) -> List<Event> {
 }
 
 fn Replica.restart(edit self, generation: Generation) -> List<Event> {
-  claim self == Replica.new(generation) and result.first() == :restarted
+  claim self == Replica.new(generation) and result.first() == :restarted and not result.has(:left)
   claim every key: Text {
     mirror.after_events(mirror.in_replica(old self, key), result, key) == :known(:up, none)
   }

@@ -1,7 +1,7 @@
 // What the claims say of a message's bytes.
-import ./digest { Digest }
+import ./digest { Digest, Entry }
 import ./replica { Replica, Update }
-import ./view { Name, Share, View, all_follow }
+import ./view { End, Name, Share, View, all_follow }
 import ./wire
 
 // The bytes are a message that says only what's in the view, and skips none of its updates.
@@ -9,7 +9,8 @@ pub spec fn is_cut_from(bytes: [u8], sender: View) -> Bool {
   any message: wire.Message {
     wire.spells(bytes, message) and match message {
       :opening(digest) | :answer(digest) => digest.describes(sender)
-      :updates(_, shares) => every share in shares { share.is_cut_from(sender) }
+      :updates(ends, shares) => (every end in ends { sender.knows_of(end) })
+        and every share in shares { share.is_cut_from(sender) }
     }
   }
 }
@@ -30,15 +31,31 @@ pub spec fn is_updates(bytes: [u8]) -> Bool {
   any message: wire.Message { wire.spells(bytes, message) and message is :updates(_, _) }
 }
 
-// The bytes are a message with some updates, each share of which takes the digest's sender further.
+// The bytes are a message with some news, all of which the digest's sender has a use for.
 pub spec fn advances(bytes: [u8], sender: View, peer: Digest) -> Bool {
-  any shares: List<Share> {
-    wire.spells(bytes, :updates([], shares)) and shares.size > 0 and every share in shares {
-      share.is_cut_from(sender)
-        and peer.covers(share.publisher)
-        and share.delta.advances(peer.position(share.publisher))
-    }
+  any message: wire.Message {
+    wire.spells(bytes, message)
+      and message is :updates(ends, shares)
+      and ends.size + shares.size > 0
+      and (every end in ends { is_owed(end, sender, peer) })
+      and every share in shares {
+        share.is_cut_from(sender)
+          and is_wanted(share.publisher, sender, peer)
+          and share.delta.advances(peer.position(share.publisher))
+      }
   }
+}
+
+// It's the owner's own leaving, or else the latest known end of a run that the digest names.
+pub spec fn is_owed(end: End, view: View, peer: Digest) -> Bool {
+  view.knows_of(end)
+    and (end.publisher == view.owner
+      or is_over(peer.sender, end)
+      or any entry in peer.entries { is_over(entry, end) })
+}
+
+spec fn is_over(entry: Entry, end: End) -> Bool {
+  entry.publisher == end.publisher and entry.position.generation <= end.generation
 }
 
 // The digest asks about this publisher, who isn't an owner that has left.

@@ -25,7 +25,12 @@ pub type View {
   pub readonly ended: Map<Name, Generation> = Map(),
   pub readonly has_left: Bool = false,
 }
-  claim @replicas.has(@owner)
+  claim @replicas.has(@owner) and not @ended.has(@owner)
+
+  // No run is held that's known to have ended.
+  claim every name, held in @replicas {
+    if @ended.get(name) is some(latest) { held.generation > latest }
+  }
 
 pub fn View.new(owner: Name, generation: Generation, patience: Patience) -> View {
   var replicas = Map<Name, Replica>()
@@ -71,10 +76,19 @@ pub fn View.tick(edit self) -> List<Change> {
 
 // Takes in a digest's heartbeats, and returns who has come up.
 pub fn View.hear_digest(edit self, digest: Digest) -> List<Change> {
+  claim @has_facts_of(old self) and @own() == (old self).own() and @is_no_older_than(old self)
+  claim mirror.are_exact(result, old self, self)
+
   sender = digest.sender
   var changes = @hear(sender.publisher, sender.position.generation, sender.heartbeat)
   for entry in digest.entries {
-    changes.append(@hear(entry.publisher, entry.position.generation, entry.heartbeat))
+    invariant @has_facts_of(old self)
+    invariant mirror.are_exact(changes, old self, self)
+
+    spec before = self
+    news = @hear(entry.publisher, entry.position.generation, entry.heartbeat)
+    proof mirror.exact_changes_add_up(changes, news, old self, before, self)
+    changes.append(news)
   }
 
   changes
@@ -87,6 +101,13 @@ fn View.hear(
   generation: Generation,
   heartbeat: Heartbeat,
 ) -> List<Change> {
+  claim @has_facts_of(old self) and @own() == (old self).own()
+  claim every name: Name {
+    name == publisher or @replicas.get(name) == (old @replicas).get(name)
+  }
+
+  claim mirror.are_exact(result, old self, self)
+
   if publisher == @owner { return [] }
   edit held = @replicas.get(publisher) else return []
   if held.generation != generation { return [] }
@@ -102,17 +123,57 @@ pub fn View.is_ended_by(self, end: End) -> Bool {
   not @has_left and end.publisher == @owner and end.generation >= @own().generation
 }
 
+// Takes in a whole message of updates. The ends go first, so that no fact of an ended run gets in.
+pub fn View.apply_news(edit self, ends: [End], shares: [Share]) -> List<Change> {
+  claim @owner == old @owner and @own() == (old self).own()
+  claim @is_no_older_than(old self)
+  claim @has_added_ends(old self, ends)
+  claim @comes_from(old self, shares)
+  claim mirror.are_exact(result, old self, self)
+  claim every share in shares { @has_used(share, old self) }
+  claim every name: Name {
+    every source: Replica {
+      if (old self).follows(name, source) and all_follow(shares, name, source) {
+        @follows(name, source)
+      }
+    }
+  }
+
+  departures = @end_runs(ends)
+  spec remaining = self
+  changes = @apply(shares)
+  proof mirror.exact_changes_add_up(departures, changes, old self, remaining, self)
+  departures + changes
+}
+
 // Takes in news of ends, and returns what they changed, in order.
 pub fn View.end_runs(edit self, ends: [End]) -> List<Change> {
+  claim @has_only_lost_runs_of(old self) and @is_no_older_than(old self)
+  claim mirror.are_exact(result, old self, self)
+  claim @has_added_ends(old self, ends)
+
   var changes = List<Change>()
-  for end in ends {
-    if end.publisher != @owner { changes.append(@end_run(end)) }
+  for index, end in ends {
+    invariant @has_only_lost_runs_of(old self)
+    invariant mirror.are_exact(changes, old self, self)
+    invariant @has_added_ends(old self, ends[..index])
+
+    if end.publisher == @owner { continue }
+    spec before = self
+    news = @end_run(end)
+    proof mirror.exact_changes_add_up(changes, news, old self, before, self)
+    changes.append(news)
   }
 
   changes
 }
 
 fn View.end_run(edit self, end: End) -> List<Change> {
+  proved require end.publisher != @owner
+  claim @has_only_lost_runs_of(old self) and @is_no_older_than(old self)
+  claim mirror.are_exact(result, old self, self)
+  claim @has_added_ends(old self, [end])
+
   publisher = end.publisher
   if @has_ended(publisher, end.generation) { return [] }
 
@@ -128,7 +189,7 @@ fn View.end_run(edit self, end: End) -> List<Change> {
 
 // Takes in a message's shares, and returns what they changed, in order.
 pub fn View.apply(edit self, shares: [Share]) -> List<Change> {
-  claim @owner == old @owner and @own() == (old self).own()
+  claim @owner == old @owner and @own() == (old self).own() and identical(@ended, old @ended)
   claim @is_no_older_than(old self)
   claim @comes_from(old self, shares)
 
@@ -164,6 +225,10 @@ pub fn View.apply(edit self, shares: [Share]) -> List<Change> {
     if share.publisher == @owner or @has_ended(share.publisher, share.delta.generation) { continue }
     spec before = self
     @apply_share(share, edit changes)
+    spec applied = self
+    news = @hear(share.publisher, share.delta.generation, share.heartbeat)
+    proof mirror.exact_changes_add_up(changes, news, old self, applied, self)
+    changes.append(news)
     proof a_share_that_was_taken_was_used(share, old self, self)
     prove every done in shares[..index] { @has_used(done, old self) } by {
       a_share_stays_used(done, old self, before, self)
@@ -174,7 +239,9 @@ pub fn View.apply(edit self, shares: [Share]) -> List<Change> {
 }
 
 fn View.apply_share(edit self, share: Share, edit changes: List<Change>) {
-  claim @owner == old @owner and @is_no_older_than(old self)
+  proved require share.publisher != @owner
+    and not @has_ended(share.publisher, share.delta.generation)
+  claim @owner == old @owner and @is_no_older_than(old self) and identical(@ended, old @ended)
   claim every name: Name {
     name == share.publisher or @replicas.get(name) == (old @replicas).get(name)
   }
@@ -194,7 +261,6 @@ fn View.apply_share(edit self, share: Share, edit changes: List<Change>) {
   }
 
   report(edit changes, publisher, @replicas[publisher].apply(share.delta))
-  changes.append(@hear(publisher, share.delta.generation, share.heartbeat))
 }
 
 fn report(edit changes: List<Change>, publisher: Name, take events: List<Event>) {
@@ -217,7 +283,10 @@ pub spec fn View.is_ahead_of(self, before: View, name: Name) -> Bool {
 // This has reached the generation of another node's share. If the share started just where `before`
 // had got to, this has got further, and has taken all of it.
 pub spec fn View.has_used(self, share: Share, before: View) -> Bool {
-  if share.publisher == before.owner { return true }
+  if share.publisher == before.owner or @has_ended(share.publisher, share.delta.generation) {
+    return true
+  }
+
   held = @replicas.get(share.publisher) else return false
   delta = share.delta
   held.generation >= delta.generation
@@ -251,9 +320,45 @@ pub spec fn View.holds(self, name: Name, update: Update) -> Bool {
   @replicas.get(name) is some(held) and held.updates.has(update)
 }
 
+// No end is forgotten, and a replica is only lost or set back by the end of its run.
 pub spec fn View.is_no_older_than(self, before: View) -> Bool {
-  every name, earlier in before.replicas {
-    @replicas.get(name) is some(later) and later.is_no_older_than(earlier)
+  (every name, generation in before.ended { @has_ended(name, generation) })
+    and every name, earlier in before.replicas {
+      @has_ended(name, earlier.generation)
+        or (@replicas.get(name) is some(later) and later.is_no_older_than(earlier))
+    }
+}
+
+// It differs from `before` only in pulses.
+pub spec fn View.has_facts_of(self, before: View) -> Bool {
+  identical(@ended, before.ended)
+    and @owner == before.owner
+    and @has_left == before.has_left
+    and (every name, _ in @replicas { before.replicas.has(name) })
+    and every name, earlier in before.replicas {
+      @replicas.get(name) is some(later)
+        and later.generation == earlier.generation
+        and later.updates == earlier.updates
+    }
+}
+
+// It has just the replicas of `before` whose runs it doesn't know to have ended.
+pub spec fn View.has_only_lost_runs_of(self, before: View) -> Bool {
+  (every name, held in @replicas { before.replicas.get(name) == held })
+    and every name, earlier in before.replicas {
+      @replicas.has(name) or @has_ended(name, earlier.generation)
+    }
+}
+
+// It knows of just the ends that `before` did, and these, apart from any of its owner's.
+pub spec fn View.has_added_ends(self, before: View, ends: [End]) -> Bool {
+  every name: Name {
+    every generation: Generation {
+      @has_ended(name, generation)
+        == (before.has_ended(name, generation)
+          or (name != @owner
+            and any end in ends { end.publisher == name and generation <= end.generation }))
+    }
   }
 }
 
@@ -264,6 +369,14 @@ pub spec fn View.follows(self, name: Name, source: Replica) -> Bool {
 
 pub spec fn all_follow(shares: [Share], name: Name, source: Replica) -> Bool {
   every share in shares { share.publisher != name or share.delta.follows(source) }
+}
+
+pub spec fn View.knows_of(self, end: End) -> Bool {
+  if end.publisher == @owner {
+    @has_left and end.generation == @own().generation
+  } else {
+    @ended.get(end.publisher) == end.generation
+  }
 }
 
 pub spec fn Share.is_cut_from(self, sender: View) -> Bool {
