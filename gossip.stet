@@ -11,6 +11,7 @@ import ./core/notices
 import ./core/pulse
 import ./core/replica { Replica }
 import ./core/selection
+import ./core/signs
 import ./core/summary
 import ./core/traffic
 import ./core/view { End, View }
@@ -40,7 +41,11 @@ pub type Node {
   // updates.
   claim every name, _ in @view.replicas { wire.budget_for_name(name) <= @budget }
   claim every update in @view.own().updates { wire.can_send(@budget, @view.owner, update) }
-  claim every method { @budget == old @budget and @view.owner == old @view.owner }
+  claim every method {
+    @budget == old @budget
+      and @view.owner == old @view.owner
+      and @view.patience == old @view.patience
+  }
 
 pub data Received {
   replies: List<List<u8>>,   // Send each of these back to the peer, as a message of its own.
@@ -163,12 +168,23 @@ pub fn Node.publishers(self) -> List<Name> { @view.replicas.keys().sorted() }
 
 // The publishers that this node doesn't hold as down, itself included, in order of name.
 pub fn Node.up_members(self) -> List<Name> {
+  claim every name: Name {
+    result.has(name)
+      == (@view.replicas.get(name) is some(held) and held.pulse.silent_ticks < @view.patience)
+  }
+
   @publishers().filter(name => not @view.replicas[name].pulse.is_down)
 }
 
 // Call this once a round. It makes a new heartbeat, and returns a `down` for each member with which
 // this node's patience has just run out, in order of name.
-pub fn Node.tick(edit self) -> List<Change> { @view.tick() }
+pub fn Node.tick(edit self) -> List<Change> {
+  claim @view.has_facts_of(old @view) and signs.has_ticked(old @view, @view)
+  claim mirror.are_exact(result, old @view, @view)
+  claim every i in 1..result.size { result[i - 1].publisher <= result[i].publisher }
+
+  @view.tick()
+}
 
 // Ends this node's run. Keep exchanging for a few rounds, so that the news gets out.
 pub fn Node.leave(edit self) { @view.leave() }
@@ -265,6 +281,16 @@ pub fn Node.receive(edit self, bytes: [u8]) -> Received fails Refusal {
     @view.has_facts_of(old @view)
       and (not (@view.has_left or traffic.can_help(@budget, @view, peer))
         or (result.replies.first() is some(reply) and traffic.advances(reply, @view, peer)))
+  }
+
+  // Each sign of life counts, and nothing else does.
+  claim signs.are_counted(old @view, @view)
+  claim if succeeds and wire.decode(bytes) is some(:opening(peer) | :answer(peer)) {
+    signs.has_heard_entries(old @view, @view, peer.sender, peer.entries)
+  }
+
+  claim if succeeds and wire.decode(bytes) is some(:updates(_, shares)) {
+    signs.has_heard_shares(old @view, @view, shares.filter(share => @can_list(share.publisher)))
   }
 
   // It learns of just the ends that are in the message.
@@ -376,6 +402,7 @@ spec fn Node.has_published(self, before: Node, key: Str, value: Str?) -> Bool {
       other == key or @get(@name(), other) == before.get(@name(), other)
     })
     and own.generation == own_before.generation
+    and own.pulse == own_before.pulse
     and own.is_no_older_than(own_before)
     and own.version() == own_before.version() + (if own_before.get(key) == value { 0 } else { 1 })
     and every name: Name {

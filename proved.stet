@@ -65,6 +65,15 @@ pub fn Cluster.delete(edit self, name: Name, key: Str) {
   @nodes[name].delete(key)
 }
 
+pub fn Cluster.tick(edit self, name: Name) {
+  require @nodes.has(name)
+
+  _ = @nodes[name].tick()
+  prove every other: Name {
+    source_of(@nodes, other).is_no_older_than(source_of(old @nodes, other))
+  }
+}
+
 pub fn Cluster.start_exchange(edit self, name: Name) {
   require @nodes.has(name)
   claim @sent.size == old @sent.size + 1

@@ -117,3 +117,35 @@ proof fn changes_replay_in_turn(
   claim after_changes(start, first + second, name, key)
     == after_changes(after_changes(start, first, name, key), second, name, key)
 }
+
+pub proof fn one_down_each_is_exact(changes: [Change], before: View, after: View) {
+  require after.has_facts_of(before) and every change in changes { change.event is :down }
+  require every name: Name {
+    (not is_down(before, name) or is_down(after, name))
+      and changes.count_of(Change { publisher: name, event: :down })
+        == if is_down(after, name) and not is_down(before, name) { 1 } else { 0 }
+  }
+
+  claim are_exact(changes, before, after)
+
+  prove every name: Name {
+    every key: Text {
+      after_changes(in_view(before, name, key), changes, name, key) == in_view(after, name, key)
+    }
+  } by {
+    downs_replay_in_any_order(in_view(before, name, key), changes, name, key)
+  }
+}
+
+pub spec fn is_down(view: View, name: Name) -> Bool {
+  view.replicas.get(name) is some(held) and held.pulse.is_down
+}
+
+proof fn downs_replay_in_any_order(start: Seen, changes: [Change], name: Name, key: Str) {
+  spec times = changes.count_of(Change { publisher: name, event: :down })
+
+  require times <= 1 and every change in changes { change.event is :down }
+
+  claim after_changes(start, changes, name, key)
+    == if times == 1 { after_event(start, :down, key) } else { start }
+}

@@ -2,6 +2,7 @@
 import ./digest { Digest }
 import ./mirror
 import ./pulse { Heartbeat, Patience }
+import ./signs
 import ./replica { Delta, Event, Generation, Position, Replica, Update, last_version }
 
 // Identifies a node, and stays the same when it restarts.
@@ -26,6 +27,12 @@ pub type View {
   pub readonly has_left: Bool = false,
 }
   claim @replicas.has(@owner) and not @ended.has(@owner)
+
+  // A member is down just when the patience has run out, and the owner never is.
+  claim every name, held in @replicas {
+    held.pulse.is_down == (held.pulse.silent_ticks >= @patience)
+      and (name != @owner or held.pulse.silent_ticks == 0)
+  }
 
   // No run is held that's known to have ended.
   claim every name, held in @replicas {
@@ -62,8 +69,25 @@ pub fn View.passes_on(self, publisher: Name) -> Bool { not (@has_left and publis
 
 // Makes a new heartbeat, and returns who has gone down, in order of name.
 pub fn View.tick(edit self) -> List<Change> {
+  claim @has_facts_of(old self) and signs.has_ticked(old self, self)
+  claim mirror.are_exact(result, old self, self)
+  claim every i in 1..result.size { result[i - 1].publisher <= result[i].publisher }
+
   var changes = List<Change>()
   for name, edit held in @replicas {
+    invariant every change in changes { change.event is :down }
+    invariant every other: Name {
+      changes.count_of(Change { publisher: other, event: :down })
+        == if not _rest.has(other)
+            and other != @owner
+            and (old @replicas).get(other) is some(earlier)
+            and earlier.pulse.silent_ticks + 1 == @patience {
+              1
+            } else {
+              0
+            }
+    }
+
     if name == @owner {
       held.pulse.heartbeat += 1
     } else if held.pulse.wait(@patience) {
@@ -71,17 +95,23 @@ pub fn View.tick(edit self) -> List<Change> {
     }
   }
 
-  changes.sorted_by(change => change.publisher)
+  changes.sort_by(change => change.publisher)
+  proof mirror.one_down_each_is_exact(changes, old self, self)
+  changes
 }
 
 // Takes in a digest's heartbeats, and returns who has come up.
 pub fn View.hear_digest(edit self, digest: Digest) -> List<Change> {
   claim @has_facts_of(old self) and @own() == (old self).own() and @is_no_older_than(old self)
   claim mirror.are_exact(result, old self, self)
+  claim signs.are_counted(old self, self)
+    and signs.has_heard_entries(old self, self, digest.sender, digest.entries)
 
   sender = digest.sender
   var changes = @hear(sender.publisher, sender.position.generation, sender.heartbeat)
-  for entry in digest.entries {
+  for index, entry in digest.entries {
+    invariant signs.are_counted(old self, self)
+    invariant signs.has_heard_entries(old self, self, sender, digest.entries[..index])
     invariant @has_facts_of(old self)
     invariant mirror.are_exact(changes, old self, self)
 
@@ -107,6 +137,15 @@ fn View.hear(
   }
 
   claim mirror.are_exact(result, old self, self)
+  claim signs.are_counted(old self, self)
+  claim if publisher != @owner and (old @replicas).get(publisher) is some(earlier) {
+    @replicas.get(publisher)?.pulse.heartbeat
+      == if earlier.generation == generation {
+        max(earlier.pulse.heartbeat, heartbeat)
+      } else {
+        earlier.pulse.heartbeat
+      }
+  }
 
   if publisher == @owner { return [] }
   edit held = @replicas.get(publisher) else return []
@@ -129,6 +168,7 @@ pub fn View.apply_news(edit self, ends: [End], shares: [Share]) -> List<Change> 
   claim @is_no_older_than(old self)
   claim @has_added_ends(old self, ends)
   claim @comes_from(old self, shares)
+  claim signs.are_counted(old self, self) and signs.has_heard_shares(old self, self, shares)
   claim mirror.are_exact(result, old self, self)
   claim every share in shares { @has_used(share, old self) }
   claim every name: Name {
@@ -192,6 +232,7 @@ pub fn View.apply(edit self, shares: [Share]) -> List<Change> {
   claim @owner == old @owner and @own() == (old self).own() and identical(@ended, old @ended)
   claim @is_no_older_than(old self)
   claim @comes_from(old self, shares)
+  claim signs.are_counted(old self, self) and signs.has_heard_shares(old self, self, shares)
 
   claim every name: Name {
     every source: Replica {
@@ -219,16 +260,27 @@ pub fn View.apply(edit self, shares: [Share]) -> List<Change> {
   for index, share in shares {
     invariant @is_no_older_than(old self)
     invariant @comes_from(old self, shares)
+    invariant signs.are_counted(old self, self)
+    invariant signs.has_heard_shares(old self, self, shares[..index])
+    invariant identical(@ended, old @ended) and @owner == old @owner and @own() == (old self).own()
+    invariant every name: Name {
+      every source: Replica {
+        if (old self).follows(name, source) and all_follow(shares, name, source) {
+          @follows(name, source)
+        }
+      }
+    }
+
     invariant mirror.are_exact(changes, old self, self)
     invariant every done in shares[..index] { @has_used(done, old self) }
 
     if share.publisher == @owner or @has_ended(share.publisher, share.delta.generation) { continue }
     spec before = self
-    @apply_share(share, edit changes)
-    spec applied = self
-    news = @hear(share.publisher, share.delta.generation, share.heartbeat)
-    proof mirror.exact_changes_add_up(changes, news, old self, applied, self)
+    news = @apply_share(share)
+    proof mirror.exact_changes_add_up(changes, news, old self, before, self)
     changes.append(news)
+    proof progress_adds_up(old self, before, self)
+    proof signs.one_more_share_is_heard(old self, before, self, shares, index)
     proof a_share_that_was_taken_was_used(share, old self, self)
     prove every done in shares[..index] { @has_used(done, old self) } by {
       a_share_stays_used(done, old self, before, self)
@@ -238,22 +290,34 @@ pub fn View.apply(edit self, shares: [Share]) -> List<Change> {
   changes
 }
 
-fn View.apply_share(edit self, share: Share, edit changes: List<Change>) {
+fn View.apply_share(edit self, share: Share) -> List<Change> {
   proved require share.publisher != @owner
     and not @has_ended(share.publisher, share.delta.generation)
-  claim @owner == old @owner and @is_no_older_than(old self) and identical(@ended, old @ended)
-  claim every name: Name {
-    name == share.publisher or @replicas.get(name) == (old @replicas).get(name)
+  claim @has_applied(share, old self) and mirror.are_exact(result, old self, self)
+  claim signs.are_counted(old self, self)
+  claim @replicas.get(share.publisher) is some(held)
+    and held.pulse.heartbeat == max(
+      signs.pulse_of(old self, share.publisher, held.generation).heartbeat,
+      if held.generation == share.delta.generation { share.heartbeat } else { 0 },
+    )
+
+  var changes = @apply_delta(share)
+  spec applied = self
+  news = @hear(share.publisher, share.delta.generation, share.heartbeat)
+  proof mirror.exact_changes_add_up(changes, news, old self, applied, self)
+  changes.append(news)
+  changes
+}
+
+fn View.apply_delta(edit self, share: Share) -> List<Change> {
+  proved require share.publisher != @owner
+    and not @has_ended(share.publisher, share.delta.generation)
+  claim @has_applied(share, old self) and mirror.are_exact(result, old self, self)
+  claim every name, held in @replicas {
+    held.pulse == signs.pulse_of(old self, name, held.generation)
   }
 
-  claim @replicas.get(share.publisher) is some(held) and held.has_taken(share.delta)
-  claim @comes_from(old self, [share])
-  claim every start: View {
-    if (old self).is_no_older_than(start) and mirror.are_exact(old changes, start, old self) {
-      mirror.are_exact(changes, start, self)
-    }
-  }
-
+  var changes = List<Change>()
   publisher = share.publisher
   if not @replicas.has(publisher) {
     @replicas[publisher] = Replica.new(share.delta.generation)
@@ -261,6 +325,7 @@ fn View.apply_share(edit self, share: Share, edit changes: List<Change>) {
   }
 
   report(edit changes, publisher, @replicas[publisher].apply(share.delta))
+  changes
 }
 
 fn report(edit changes: List<Change>, publisher: Name, take events: List<Event>) {
@@ -312,7 +377,7 @@ pub spec fn View.comes_from(self, before: View, shares: [Share]) -> Bool {
   }
 }
 
-spec fn Share.is_about(self, name: Name, generation: Generation) -> Bool {
+pub spec fn Share.is_about(self, name: Name, generation: Generation) -> Bool {
   @publisher == name and @delta.generation == generation
 }
 
@@ -326,6 +391,25 @@ pub spec fn View.is_no_older_than(self, before: View) -> Bool {
     and every name, earlier in before.replicas {
       @has_ended(name, earlier.generation)
         or (@replicas.get(name) is some(later) and later.is_no_older_than(earlier))
+    }
+}
+
+spec fn View.has_applied(self, share: Share, before: View) -> Bool {
+  @owner == before.owner
+    and identical(@ended, before.ended)
+    and @is_no_older_than(before)
+    and @comes_from(before, [share])
+    and (every name, earlier in before.replicas {
+      earlier.generation <= share.delta.generation or @replicas.get(name) == earlier
+    })
+    and (@replicas.get(share.publisher) is some(held) and held.has_taken(share.delta))
+    and (every name: Name {
+      name == share.publisher or @replicas.get(name) == before.replicas.get(name)
+    })
+    and every source: Replica {
+      if before.follows(share.publisher, source) and share.delta.follows(source) {
+        @follows(share.publisher, source)
+      }
     }
 }
 
@@ -407,4 +491,9 @@ proof fn a_share_that_was_taken_was_used(share: Share, before: View, after: View
 proof fn a_share_stays_used(share: Share, start: View, before: View, after: View) {
   require before.has_used(share, start) and after.is_no_older_than(before)
   claim after.has_used(share, start)
+}
+
+proof fn progress_adds_up(start: View, middle: View, end: View) {
+  require middle.is_no_older_than(start) and end.is_no_older_than(middle)
+  claim end.is_no_older_than(start)
 }
