@@ -47,6 +47,12 @@ pub type Node {
       and @view.patience == old @view.patience
   }
 
+  // It never forgets that another's run has ended, and never holds that run or an earlier one.
+  claim every method {
+    every name, generation in old @view.ended { @view.has_ended(name, generation) }
+  }
+  claim every name, held in @view.replicas { not @view.has_ended(name, held.generation) }
+
 pub data Received {
   replies: List<List<u8>>,   // Send each of these back to the peer, as a message of its own.
   changes: List<Change>,     // What happened to this node's view, in order.
@@ -187,11 +193,33 @@ pub fn Node.tick(edit self) -> List<Change> {
 }
 
 // Ends this node's run. Keep exchanging for a few rounds, so that the news gets out.
-pub fn Node.leave(edit self) { @view.leave() }
+pub fn Node.leave(edit self) {
+  claim @view.has_left
+  claim identical(@view.replicas, old @view.replicas) and identical(@view.ended, old @view.ended)
+  claim if old @view.has_left { identical(self, old self) }
+
+  @view.leave()
+}
 
 // Ends the run that this node holds of a down member. Returns `left`, and a `deleted` for each
 // fact.
 pub fn Node.remove(edit self, member: Str) -> List<Change> fails NotDown {
+  claim succeeds == any name, held in old @view.replicas {
+    name == member and held.pulse.silent_ticks >= @view.patience
+  }
+
+  claim if fails { identical(self, old self) }
+  claim @view.has_only_lost_runs_of(old @view) and @view.has_left == old @view.has_left
+  claim if succeeds {
+    @position(member) is none and mirror.are_exact(result, old @view, @view)
+  }
+
+  claim every name, held in old @view.replicas {
+    if succeeds and name == member {
+      @view.has_added_ends(old @view, [End { publisher: name, generation: held.generation }])
+    }
+  }
+
   publisher = Name.of(member) else fail NotDown {}
   held = @view.replicas.get(publisher) else fail NotDown {}
   if not held.pulse.is_down { fail NotDown {} }
@@ -283,6 +311,15 @@ pub fn Node.receive(edit self, bytes: [u8]) -> Received fails Refusal {
         or (result.replies.first() is some(reply) and traffic.advances(reply, @view, peer)))
   }
 
+  // A digest gets the news of ends that's due to its sender.
+  claim if succeeds and wire.decode(bytes) is some(:opening(peer) | :answer(peer)) {
+    every end: End {
+      if traffic.is_owed(end, @view, peer) and wire.budget_for_name(end.publisher) <= @budget {
+        result.replies.first() is some(reply) and traffic.tells(reply, end, @view, peer, @budget)
+      }
+    }
+  }
+
   // Each sign of life counts, and nothing else does.
   claim signs.are_counted(old @view, @view)
   claim if succeeds and wire.decode(bytes) is some(:opening(peer) | :answer(peer)) {
@@ -312,7 +349,13 @@ pub fn Node.receive(edit self, bytes: [u8]) -> Received fails Refusal {
     }
   }
 
-  // These two are steps in proved.stet's induction.
+  // These three are steps in proved.stet's induction.
+  claim every true_ends: List<End> {
+    if (old @view).knows_only(true_ends) and traffic.tells_only(bytes, true_ends) {
+      @view.knows_only(true_ends)
+    }
+  }
+
   claim every name: Name {
     every source: Replica {
       if (old @view).follows(name, source) and traffic.follows(bytes, name, source) {
@@ -381,6 +424,12 @@ fn Node.updates_for(edit self, peer: Digest) -> List<List<u8>> {
     result.size == 1 and traffic.advances(result[0], @view, peer)
   }
 
+  claim every end: End {
+    if traffic.is_owed(end, @view, peer) and wire.budget_for_name(end.publisher) <= @budget {
+      result.size == 1 and traffic.tells(result[0], end, @view, peer, @budget)
+    }
+  }
+
   ends = notices.select(@view, peer, @budget)
   prove if @view.has_left {
     traffic.is_owed(End { publisher: @view.owner, generation: @view.own().generation }, @view, peer)
@@ -403,6 +452,8 @@ spec fn Node.has_published(self, before: Node, key: Str, value: Str?) -> Bool {
     })
     and own.generation == own_before.generation
     and own.pulse == own_before.pulse
+    and identical(@view.ended, before.view.ended)
+    and @view.has_left == before.view.has_left
     and own.is_no_older_than(own_before)
     and own.version() == own_before.version() + (if own_before.get(key) == value { 0 } else { 1 })
     and every name: Name {

@@ -4,8 +4,10 @@
 import ./gossip { Generation, Name, Node, Patience }
 import ./core/digest { Digest, Entry }
 import ./core/replica { Replica }
-import ./core/traffic { advances, can_relay_message, can_relay_view, follows, is_cut_from, is_owed }
-import ./core/view { End, Share, View }
+import ./core/traffic {
+  advances, can_relay_message, can_relay_view, follows, is_cut_from, is_owed, tells_only,
+}
+import ./core/view { End, Share, View, is_among }
 import ./core/wire
 
 // No message ever leaves `sent`, and any of them can be delivered to anyone at any time. That
@@ -13,7 +15,8 @@ import ./core/wire
 pub type Cluster {
   nodes: Map<Name, Node> = Map(),
   sent: List<List<u8>> = [],
-  shared_budget: Size?,  // This is none once any node has started with a different one.
+  true_ends: List<End> = [],  // Each run that has left or been removed.
+  shared_budget: Size?,       // This is none once any node has started with a different one.
 }
   claim every name, node in @nodes { node.name() == name }
 
@@ -31,6 +34,10 @@ pub type Cluster {
     (every _, node in @nodes { node.budget == budget and can_relay_view(budget, node.view) })
       and every bytes in @sent { can_relay_message(budget, bytes) }
   }
+
+  // No end is made up, so a member is never dropped unless it left or somebody removed it.
+  claim every _, node in @nodes { node.view.knows_only(@true_ends) }
+  claim every bytes in @sent { tells_only(bytes, @true_ends) }
 
 // A publisher's own replica. One that hasn't started has published nothing.
 spec fn source_of(nodes: Map<Name, Node>, name: Name) -> Replica {
@@ -74,6 +81,27 @@ pub fn Cluster.tick(edit self, name: Name) {
   }
 }
 
+pub fn Cluster.leave(edit self, name: Name) {
+  require @nodes.has(name)
+
+  @nodes[name].leave()
+  @true_ends.push(End { publisher: name, generation: @nodes[name].view.own().generation })
+}
+
+pub fn Cluster.remove(edit self, name: Name, member: Name) {
+  require @nodes.has(name)
+
+  generation = @nodes[name].position(member)?.generation else return
+  _ = @nodes[name].remove(member)
+  @true_ends.push(End { publisher: member, generation })
+  prove (old @nodes)[name].view.knows_only(@true_ends) and is_among(@true_ends, member, generation)
+  prove @nodes[name].view.has_added_ends((old @nodes)[name].view, [
+    End { publisher: member, generation },
+  ])
+  prove @nodes[name].view.knows_only(@true_ends)
+  prove every other: Name { source_of(@nodes, other) == source_of(old @nodes, other) }
+}
+
 pub fn Cluster.start_exchange(edit self, name: Name) {
   require @nodes.has(name)
   claim @sent.size == old @sent.size + 1
@@ -88,7 +116,9 @@ pub fn Cluster.deliver(edit self, index: Size, name: Name) {
 
   // No honest message is refused, unless it tells of this node's removal, or the budgets differ and
   // its names are too long.
-  claim succeeds or fails :removed(_) or (@shared_budget is none and fails :name_too_long(_))
+  claim succeeds
+    or (fails :removed(_) and is_among(@true_ends, name, @nodes[name].view.own().generation))
+    or (@shared_budget is none and fails :name_too_long(_))
   claim if succeeds and wire.decode(old @sent[index]) is some(:opening(_)) {
     @sent.size > old @sent.size
   }
@@ -109,6 +139,8 @@ pub fn Cluster.deliver(edit self, index: Size, name: Name) {
       and every bytes in replies { can_relay_message(budget, bytes) }
   }
 
+  prove @nodes[name].view.knows_only(@true_ends)
+  prove every bytes in replies { tells_only(bytes, @true_ends) }
   @sent.extend(replies)
   prove every bytes in replies { @hides_no_gap(@nodes[name], bytes) } by {
     a_digest_hides_no_gap(self, name, bytes)

@@ -1,7 +1,7 @@
 // Chooses the news of ended runs that goes in a message. A peer is only told of a run that its
 // digest lists, so the news stops taking room by itself once nobody holds that run.
 import ./digest { Digest, Entry }
-import ./traffic { is_owed }
+import ./traffic { is_over, is_owed, is_told }
 import ./view { End, View }
 import ./wire
 
@@ -18,11 +18,24 @@ pub fn select(view: View, peer: Digest, budget: Int) -> List<End> {
     }
   }
 
+  // There's always room for the two nodes' own ends, if the budget can list their names.
+  claim every end: End {
+    if is_owed(end, view, peer)
+        and max(wire.budget_for_name(end.publisher), wire.budget_for_name(view.owner)) <= budget {
+      is_told(end, result, view, peer, budget)
+    }
+  }
+
   var ends = List<End>(), room = budget - wire.empty_updates_size
   candidates = owed(view, peer)
   for index, end in candidates {
     invariant 0 <= room == budget - wire.empty_updates_size - ends.sum(wire.end_size)
     invariant every done in candidates[..index] { ends.has(done) or wire.end_size(done) > room }
+    invariant room >= budget - wire.empty_updates_size - candidates[..index].sum(wire.end_size)
+    invariant every i in 0..index {
+      ends.has(candidates[i])
+        or candidates[..i + 1].sum(wire.end_size) > budget - wire.empty_updates_size
+    }
 
     size = wire.end_size(end)
     if size > room { continue }
@@ -37,6 +50,11 @@ pub fn select(view: View, peer: Digest, budget: Int) -> List<End> {
 // may not get to talk to anyone else, and one that was removed has to find out.
 fn owed(view: View, peer: Digest) -> List<End> {
   claim every end: End { result.has(end) == is_owed(end, view, peer) }
+  claim every end in result {
+    if end.publisher == view.owner or is_over(peer.sender, end) {
+      result[0] == end or (result[0].publisher == view.owner and result.get(1) == end)
+    }
+  }
 
   var ends = List<End>()
   if view.has_left {

@@ -1,7 +1,7 @@
 // What the claims say of a message's bytes.
 import ./digest { Digest, Entry }
 import ./replica { Replica, Update }
-import ./view { End, Name, Share, View, all_follow }
+import ./view { End, Name, Share, View, all_follow, is_among }
 import ./wire
 
 // The bytes are a message that says only what's in the view, and skips none of its updates.
@@ -54,7 +54,34 @@ pub spec fn is_owed(end: End, view: View, peer: Digest) -> Bool {
       or any entry in peer.entries { is_over(entry, end) })
 }
 
-spec fn is_over(entry: Entry, end: End) -> Bool {
+// The bytes give this end. If it's neither node's own, they may be too full of other ends instead.
+pub spec fn tells(bytes: [u8], end: End, sender: View, peer: Digest, budget: Int) -> Bool {
+  any message: wire.Message {
+    wire.spells(bytes, message)
+      and message is :updates(ends, _)
+      and is_told(end, ends, sender, peer, budget)
+  }
+}
+
+pub spec fn tells_only(bytes: [u8], true_ends: [End]) -> Bool {
+  any message: wire.Message {
+    wire.spells(bytes, message)
+      and if message is :updates(ends, _) {
+        every end in ends { is_among(true_ends, end.publisher, end.generation) }
+      } else {
+        true
+      }
+  }
+}
+
+pub spec fn is_told(end: End, ends: [End], sender: View, peer: Digest, budget: Int) -> Bool {
+  if ends.has(end) { return true }
+  end.publisher != sender.owner
+    and not is_over(peer.sender, end)
+    and wire.empty_updates_size + ends.sum(wire.end_size) + wire.end_size(end) > budget
+}
+
+pub spec fn is_over(entry: Entry, end: End) -> Bool {
   entry.publisher == end.publisher and entry.position.generation <= end.generation
 }
 
@@ -100,6 +127,14 @@ proof fn what_is_sent_can_be_relayed(bytes: [u8], sender: View, budget: Int) {
   require is_cut_from(bytes, sender) and can_relay_view(budget, sender)
 
   claim can_relay_message(budget, bytes)
+}
+
+proof fn no_end_is_made_up(bytes: [u8], sender: View, true_ends: [End]) {
+  about is_cut_from(bytes, sender), tells_only(bytes, true_ends)
+
+  require is_cut_from(bytes, sender) and sender.knows_only(true_ends)
+
+  claim tells_only(bytes, true_ends)
 }
 
 proof fn sending_leaves_no_gap(bytes: [u8], sender: View, name: Name, source: Replica) {

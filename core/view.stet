@@ -455,6 +455,17 @@ pub spec fn all_follow(shares: [Share], name: Name, source: Replica) -> Bool {
   every share in shares { share.publisher != name or share.delta.follows(source) }
 }
 
+// One of the ends is of this run or a later one.
+pub spec fn is_among(ends: [End], name: Name, generation: Generation) -> Bool {
+  any end in ends { end.publisher == name and generation <= end.generation }
+}
+
+// Each end that it knows of, its owner's included, follows from one of these.
+pub spec fn View.knows_only(self, ends: [End]) -> Bool {
+  (not @has_left or is_among(ends, @owner, @own().generation))
+    and every name, generation in @ended { is_among(ends, name, generation) }
+}
+
 pub spec fn View.knows_of(self, end: End) -> Bool {
   if end.publisher == @owner {
     @has_left and end.generation == @own().generation
@@ -496,4 +507,17 @@ proof fn a_share_stays_used(share: Share, start: View, before: View, after: View
 proof fn progress_adds_up(start: View, middle: View, end: View) {
   require middle.is_no_older_than(start) and end.is_no_older_than(middle)
   claim end.is_no_older_than(start)
+}
+
+proof fn true_news_keeps_a_view_true(before: View, after: View, news: [End], true_ends: [End]) {
+  about after.has_added_ends(before, news), after.knows_only(true_ends)
+
+  require after.has_added_ends(before, news) and before.knows_only(true_ends)
+  require after.owner == before.owner and after.has_left == before.has_left
+  require after.own().generation == before.own().generation
+  require every end in news { is_among(true_ends, end.publisher, end.generation) }
+
+  claim after.knows_only(true_ends)
+
+  prove every name, generation in after.ended { after.has_ended(name, generation) }
 }
