@@ -1,5 +1,6 @@
 // Spreads the facts that each node of a cluster publishes about itself, in messages of a limited
-// size. This is the Scuttlebutt protocol. The caller picks the peers and carries the bytes.
+// size. This is the Scuttlebutt protocol. The same messages say who is alive, and who has gone. The
+// caller ticks each node, picks the peers and carries the bytes.
 
 pub module
 
@@ -117,6 +118,7 @@ pub fn Node.new(
   claim if succeeds {
     result.budget == budget
       and result.name() == name
+      and result.view.patience == patience
       and result.view == View.new(name, generation, patience)
   }
 
@@ -320,6 +322,13 @@ pub fn Node.receive(edit self, bytes: [u8]) -> Received fails Refusal {
     }
   }
 
+  // It gets no other ends, so a departed member takes no room once no digest lists it.
+  claim if succeeds and wire.decode(bytes) is some(:opening(peer) | :answer(peer)) {
+    every reply in result.replies {
+      not traffic.is_updates(reply) or traffic.advances(reply, @view, peer)
+    }
+  }
+
   // Each sign of life counts, and nothing else does.
   claim signs.are_counted(old @view, @view)
   claim if succeeds and wire.decode(bytes) is some(:opening(peer) | :answer(peer)) {
@@ -420,9 +429,8 @@ fn Node.updates_for(edit self, peer: Digest) -> List<List<u8>> {
   claim identical(@view, old @view)
   claim result.size <= 1 and every reply in result { traffic.is_updates(reply) }
   claim every reply in result { reply.size <= @budget and traffic.is_cut_from(reply, @view) }
-  claim if @view.has_left or traffic.can_help(@budget, @view, peer) {
-    result.size == 1 and traffic.advances(result[0], @view, peer)
-  }
+  claim every reply in result { traffic.advances(reply, @view, peer) }
+  claim if @view.has_left or traffic.can_help(@budget, @view, peer) { result.size == 1 }
 
   claim every end: End {
     if traffic.is_owed(end, @view, peer) and wire.budget_for_name(end.publisher) <= @budget {

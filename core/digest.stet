@@ -34,15 +34,20 @@ pub fn Digest.positions(self) -> Map<Name, Position> {
 // Each entry says just how far the view has got. Nor is a name left out that's covered and known,
 // so a peer never sends what's already held.
 pub spec fn Digest.describes(self, view: View) -> Bool {
-  @sender == entry_for(view.owner, view.own())
-    and (every entry in @entries {
-      view.replicas.get(entry.publisher) is some(held) and entry == entry_for(entry.publisher, held)
-    })
+  @sender.publisher == view.owner
+    and @sender.describes(view)
+    and (every entry in @entries { entry.describes(view) })
     and every name, _ in view.replicas {
       if @covers(name) {
         any entry in @entries { entry.publisher == name }
       }
     }
+}
+
+spec fn Entry.describes(self, view: View) -> Bool {
+  view.replicas.get(@publisher) is some(held)
+    and @position == held.position()
+    and @heartbeat == held.pulse.heartbeat
 }
 
 // It covers every name. Or else it lists at least two, and covers every name from each to the next,

@@ -2,8 +2,8 @@
 import ./digest { Digest }
 import ./mirror
 import ./pulse { Heartbeat, Patience }
-import ./signs
 import ./replica { Delta, Event, Generation, Position, Replica, Update, last_version }
+import ./signs
 
 // Identifies a node, and stays the same when it restarts.
 pub type Name = Text where not it.is_empty()
