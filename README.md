@@ -1,5 +1,5 @@
 # gossip
-Each node in a cluster publishes a few facts about itself, as keys and values, and all the others eventually learn them. Two nodes swap digests, which give the highest version that they hold from each publisher, and then send each other what's missing. No message is larger than a budget of bytes that you choose. This is the Scuttlebutt protocol.
+Each node in a cluster publishes a few facts about itself, as keys and values, and all the others eventually learn them. Two nodes swap digests, which give the highest version that they hold from each publisher, and then send each other what's missing. No message is larger than a budget of bytes that you choose. This is the Scuttlebutt protocol. The same messages tell each node who is alive, and who has gone.
 
 The package does no input or output. You pick the peers and carry the bytes, over UDP or anything else. Messages may be lost, repeated or reordered.
 
@@ -7,56 +7,115 @@ The package does no input or output. You pick the peers and carry the bytes, ove
 Add it to a project with `stet add PATH/TO/THIS/FOLDER cluster/gossip`.
 
 ```stet
-import cluster/gossip { Node }
+import cluster/gossip { Change, Name, Node }
 
 fn main() {
   generation = Clock.now().ms()  // This has to be higher each time that a node starts.
-  var db = Node.new("db", generation), web = Node.new("web", generation)
-  db.set("address", "10.0.0.1:5432")
+  names: List<Name> = ["web", "db", "cache"]
+  var nodes = names.map(name => Node.new(name, generation, patience: 20))
+  nodes[1].set("address", "10.0.0.1:5432")
 
-  deliver(web.start_exchange(), edit web, edit db)
-  Console.print(web.get("db", "address") else "unknown")  // 10.0.0.1:5432
+  for round in 0..50 {
+    if round == 10 { nodes.truncate(2) }  // cache dies without a word.
+    if round == 45 { nodes[1].leave() }   // db goes on exchanging, to spread the news.
+
+    // Nothing is removed automatically. Do it once you're sure that the member is dead.
+    if round == 40 {
+      changes = nodes[0].remove("cache")
+      report(nodes[0], changes)
+    }
+
+    // Once a round, each node ticks and starts an exchange with a random peer.
+    for me in 0..nodes.size {
+      changes = nodes[me].tick()
+      report(nodes[me], changes)
+      peer = (me + 1 + Random.below(nodes.size - 1)) % nodes.size
+      opening = nodes[me].start_exchange()
+      deliver(edit nodes, opening, me, peer)
+    }
+  }
+
+  Console.print(nodes[0].up_members().join(" "))  // web
 }
 
 // Stands in for the network.
-fn deliver(message: [u8], edit sender: Node, edit receiver: Node) {
-  received = receiver.receive(message) catch refusal {
+fn deliver(edit nodes: List<Node>, message: [u8], sender: Int, receiver: Int) {
+  received = nodes[receiver].receive(message) catch refusal {
+    // This run is over. The program has to start again, with a higher generation.
+    if refusal is :removed(_) | :superseded(_) { fail refusal }
     Log.line("dropped a message: {refusal}")
     return
   }
 
   for name in received.skipped { Log.line("{name} is too long a name for this node's budget") }
-  for change in received.changes {
-    if change.event is :joined { Console.print("{receiver.name()} met {change.publisher}") }
-  }
+  report(nodes[receiver], received.changes)
 
   // allow(may-not-terminate): an exchange is at most three messages deep.
-  for reply in received.replies { deliver(reply, edit receiver, edit sender) }
+  for reply in received.replies { deliver(edit nodes, reply, receiver, sender) }
+}
+
+fn report(node: Node, changes: [Change]) {
+  for change in changes {
+    news = match change.event {
+      :joined => "joined"
+      :restarted => "restarted"
+      :set(key, value) => "has {key} = {value}"
+      :deleted(key) => "has no {key}"
+      :down => "is down"
+      :up => "is up"
+      :left => "left"
+    }
+
+    Console.print("{node.name()}: {change.publisher} {news}")
+  }
 }
 ```
 
-In a real program, send `start_exchange()` to a random peer every second or so. Pass each message that arrives to `receive`, and send its replies back. demo/main.stet also shows relaying, deleting and restarting.
+In a real program, a round is a second or so, and should be the same for every node. Pass each message that arrives to `receive`, and send its replies back. Pick peers from the down members too, or a cut network will never heal. demo/main.stet also shows relaying, deleting and restarting.
 
 | Call | What it does |
 |-|-|
-| `Node.new(name, generation, budget)` | Starts a node. The budget is 1200 bytes by default, and needs about 41 plus twice the name's size. |
-| `set(key, value)` | Publishes a fact. It fails with `TooLarge` unless the name, key and value fit in the budget with about 36 bytes to spare. |
+| `Node.new(name, generation, budget, patience)` | Starts a node. The budget is 1200 bytes by default, and needs about 87 plus three times the name's size. The patience is 60 ticks by default, and at least 1. |
+| `set(key, value)` | Publishes a fact. It fails with `TooLarge` unless the name, key and value fit in the budget with about 46 bytes to spare, and with `HasLeft` after `leave`. |
 | `delete(key)` | Withdraws a fact. |
+| `tick()` | Makes a new heartbeat, and returns a `down` for each member with which the patience has just run out, in order of name. |
 | `start_exchange()` | Returns a message for any peer. The exchange carries updates both ways. |
-| `receive(message)` | Returns `replies`, `changes` and `skipped` (see Budgets). Each change names a publisher, and its event is `joined`, `restarted`, `set(key, value)` or `deleted(key)`. |
+| `receive(message)` | Returns `replies`, `changes` and `skipped` (see Budgets). Each change names a publisher, and its event is `joined`, `restarted`, `set(key, value)`, `deleted(key)`, `up` or `left`. |
 | `get(publisher, key)`, `facts(publisher)`, `publishers()` | Read the node's view, which includes its own facts. |
 | `position(publisher)` | Returns the generation and version that the node has reached. |
+| `up_members()` | Lists who is up, the node itself included, in order of name. |
+| `leave()` | Ends the node's own run. Go on exchanging for a few rounds, since the news only gets out in its replies. |
+| `remove(member)` | Ends the run of a member that the node holds as down, and returns the changes. It fails with `NotDown` for any other name. |
 
-`receive` fails with `malformed`, with `name_too_long` if every publisher in the message has a name that's too long for this node's budget, or with `superseded(generation)` if the peer's digest shows a run with this node's name that has got further than this one. That can mean that the clock went back, so start a new node with a higher generation.
+`receive` fails with `malformed`, with `name_too_long` if the message has nothing but publishers whose names are too long for this node's budget, or with `superseded(generation)` if the peer's digest shows a run with this node's name that has got further than this one. That can mean that the clock went back, so start a new node with a higher generation. It fails with `removed(generation)` if the peer knows that this node was removed. The node keeps its facts, but has to start again above that generation to be heard.
+
+## Who is alive
+A sign of life is a member's joining, its restart, or a heartbeat of its current run that's newer than the one held. A new fact isn't one. A node reports a member `down` when it has ticked `patience` times since the last sign, and `up` at the next newer heartbeat. Joining or restarting makes a member up with no further report. A down member keeps its facts, which are still relayed.
+
+Heartbeats travel in digests, so the more names there are, the longer each waits for its turn:
+
+| Nodes | Least patience with no false alarm | Use |
+|-|-|-|
+| 30 | 10 | 20 |
+| 100 | 33 | 60, the default |
+| 200 | 64 | 120 |
+
+Each is the worst of five runs of bench/patience.stet (2,000 rounds, seeds 1 to 5), with the default budget, 21-byte names, five facts each, a time for the generation, one exchange a round from each node, and one message in ten lost. Longer runs meet longer silences, so the last column about doubles it. Longer names, a smaller budget or more loss need more.
+
+When a member leaves or is removed, each node that holds that run or an earlier one reports `left` and a `deleted` for each fact, and drops the member. A later run is untouched, and is reported as `joined` where the member had gone. A peer is told when its digest lists the ended run, so once nobody holds it, it takes no room in any message between the others.
+
+There are two limits:
+- **Silence can't tell a dead member from a cut network.** Each node judges for itself, and each side of a cut holds the other as down. If they remove each other, nodes on both sides are told `removed` when it heals.
+- **A node that hasn't heard of an end can still learn that run from a stale peer.** It reports `joined`, and then `left` once a peer that knows sees it in a digest. A node that restarts has forgotten every end.
 
 ## What to know
-- **Sharing a message.** The publisher with the most missing updates goes first, oldest update first, and the room that's left goes to the next. Overwritten updates are never sent. About one message in eight starts with a random publisher, so that a busy one can't shut out the rest.
+- **Sharing a message.** After any news of ends, the publisher with the most missing updates goes first, oldest update first, and the room that's left goes to the next. Overwritten updates are never sent. About one message in eight starts with a random publisher, so that a busy one can't shut out the rest.
 - **Large clusters.** A digest that doesn't fit lists a run of names, from a random one, and the exchange covers just those.
 - **Restarts.** A higher generation drops all of a publisher's earlier facts. Never use one twice, since that can't always be detected. Using two copies of one `Node` does just that, so pass it with `edit`, and use only the stored one once it's in a list or a record.
 - **Budgets.** Give every node the same one. A node can't relay a fact that's too large for its own, or that publisher's later updates. Nor can it learn of a publisher whose name is too long for it. `receive` lists those in `skipped`, and takes the rest of the message. Peers keep sending them, which leaves less room for the rest.
-- **Memory.** A deleted key is remembered until its publisher restarts, and a publisher is never forgotten. To notice dead nodes, publish a heartbeat and watch its changes.
+- **Memory.** A deleted key is remembered until its run ends. A departed member's name and generation are remembered for good.
 - **Trust.** Peers are believed. On an open network, authenticate each message before `receive` sees it.
-- **Speed.** In bench/main.stet, 100 nodes with five facts each agree from nothing in 8 rounds. 1,000 nodes take 104 rounds, at about 0.2 ms an exchange. An update takes time in proportion to its publisher's keys, so two nodes with 10,000 each agree in 0.4 s, and with 50,000 in 11 s.
+- **Speed.** In bench/main.stet, 100 nodes with five facts each agree from nothing in 8 rounds. 1,000 nodes take 119 rounds, at about 0.2 ms an exchange. An update takes time in proportion to its publisher's keys, so two nodes with 10,000 each agree in 0.4 s, and with 50,000 in 11 s.
 
 ## What's proved
 The proofs are about `Node`'s calls and the real bytes between them. They don't cover running out of memory.
@@ -66,31 +125,38 @@ The proofs are about `Node`'s calls and the real bytes between them. They don't 
 - Each of its digests covers every name, or else lists at least two and covers every name from each to the next.
 - An exchange ends after at most four messages: two digests, and one message of updates for each.
 - `set` and `delete` change just that key of the node's own facts, and a change takes the next version. A refused fact or message changes nothing, and no message changes the node's own facts.
-- A node never goes back to a publisher's earlier generation, and never takes an update at or below a version that it has reached. It drops an update only for a later one of the same key, or at a restart.
-- If another publisher's updates start just where the node has got to, it takes them to their end, unless that name is too long for it or the same message has a later restart.
+- A node never goes back to a publisher's earlier generation, and never takes an update at or below a version that it has reached. It drops an update only for a later one of the same key, at a restart, or when its run has ended.
+- If another publisher's updates start just where the node has got to, it takes them to their end, unless that name is too long for it, that run has ended, or the same message has a later restart or this node's removal.
 - Updates from before a restart that the node knows of are ignored, and none that it held outlives the news of a restart.
-- A name that's too long for the node doesn't hold back the other publishers in a message, and is always reported.
+- A name that's too long for the node doesn't hold back the other publishers in a message, and is always reported, unless the message is refused as `removed`.
 - A digest is refused as `superseded` just when it shows this node's name further on than this node is.
-- Replaying the reported changes on the old view gives exactly the new one. Each `joined`, `set` and `deleted` is news, and a known publisher is reported as `restarted` just when its generation rose.
+- A member is down just when the node has ticked `patience` times since its last sign of life, and a node is never down to itself. Each tick is one new heartbeat, and changes no fact or version. A node sends the heartbeats that it holds, and keeps the latest that it's given for each run that it holds.
+- A node never forgets that another's run has ended, and never again holds that run or an earlier one.
+- `remove` succeeds just for a member that's down, and ends just the run that's held and its earlier ones. A refused removal changes nothing, and nor does leaving again.
+- A node takes every other member's end from a message that it accepts. It refuses one as `removed` just when that has the end of its own run or a later one, and it hasn't left.
+- The reply to a digest tells of the node's own leaving, and of the peer's removal if the node knows of it. It has the end of each other run that the digest lists, unless it's too full of ends, and no others. That's for names that aren't too long for the node.
+- Replaying the changes from `receive`, `tick` or `remove` on the old view gives exactly the new one, including who is up. Each `joined`, `set`, `deleted`, `down`, `up` and `left` is news. A known publisher is reported as `left` just when its run ended, and otherwise as `restarted` just when its generation rose. A tick's reports are in order of name.
 - Every message that a node makes reads back as it was written (core/layout.stet).
 
-**For a cluster of any size** (proved.stet), after any series of starts, restarts, sets, deletes and exchanges, on a network that loses, repeats, delays and misdelivers messages. This assumes that every message was made by one of these nodes, that a name has one live node, and that its generation rises at each restart.
+**For a cluster of any size** (proved.stet), after any series of starts, restarts, sets, deletes, ticks, leavings, removals and exchanges, on a network that loses, repeats, delays and misdelivers messages. This assumes that every message was made by one of these nodes, that a name has one live node, and that its generation rises at each restart.
 - No digest claims a version while its node lacks an earlier update that's still current.
 - A node that has reached a publisher's own position has exactly that publisher's facts.
-- No message is refused, unless the budgets differ and all its publishers' names are too long.
-- If all the nodes have had one budget, each can send any fact that it holds, and gossip never stalls: when a peer is ahead of a node on a publisher that the node's digest covers, the peer's first reply takes that node further with some publisher. That's for a node whose view hasn't changed since it made the digest.
+- No node takes a run to have ended, unless it or a later one really left or was removed.
+- No message is refused, unless its receiver's run has really ended, or the budgets differ and all its publishers' names are too long.
+- If all the nodes have had one budget, each can send any fact that it holds, and gossip never stalls: when a peer is ahead of a node on a publisher that the node's digest covers, the peer's first reply takes that node further with some publisher, or tells it of an end that's new to it. That's for a node whose view hasn't changed since it made the digest, and a peer that neither holds a run which the node knows to have ended, nor knows that the node's has.
 
 **For choosing what goes in a message** (core/selection.stet and core/summary.stet):
 - Each publisher's share starts just where the peer's digest says that it has got to, skips nothing that the sender holds, and is news to that peer.
-- A covered publisher's next update is only left out if it doesn't fit in the room that's left. A digest lists every known name that it covers.
+- A covered publisher's next update is only left out if it doesn't fit in the room that's left, or is the sender's own after it has left. A digest lists every known name that it covers.
 - From the second share on, those furthest behind come first, and no share takes room that a publisher who's further behind could have used.
 
 ## What's only tested
-- Every node learns every fact in the end. The proof shows that each reply makes progress, but the rest depends on chance: that partial digests come to cover every name, and that a quiet publisher isn't starved. tests/cluster.tests checks that a cluster agrees once its bad network heals, and tests/budgets.tests that nodes with different budgets learn all that can reach them.
+- Every node learns every fact in the end, apart from those of ended runs. The proof shows that each reply makes progress, but the rest depends on chance: that partial digests come to cover every name, and that a quiet publisher isn't starved. tests/cluster.tests checks that a cluster agrees once its bad network heals, and tests/budgets.tests that nodes with different budgets learn all that can reach them.
+- That heartbeats and news of ends reach everyone, and how soon. tests/cluster.tests checks who is held and who is up against a slow model, and tests/scale.tests runs 100 nodes with no false alarm, and 30 after 1,000 others have come and gone.
 - The first share usually goes to the publisher that's furthest behind, ties go by chance, and each run of each node has its own random stream.
 - That a partial digest starts at a random name, and that `Node` fills its whole budget.
 - The exact sizes at which a name or a fact is refused, and that damaged bytes are refused.
-- The order in which a restart's changes are reported, and what `publishers` returns.
+- The order in which the changes of a restart or an end are reported, the order of `up_members`, and what `publishers` returns.
 
 ## What's checked at run time
-The build keeps guards on some lookups and arithmetic, and `stet add` counts those and three loops. The proofs above show that in `start_exchange` and `receive`, no guard fails and every loop ends. The other calls have no such proof: `set` and `delete` would panic after 2^63 changes in one run.
+The build keeps guards on some lookups and arithmetic, and `stet add` counts those and four loops. The proofs above show that in `start_exchange` and `receive`, no guard fails and every loop ends. The other calls have no such proof: `set`, `delete` and `tick` would panic after 2^63 changes or ticks in one run.
