@@ -518,6 +518,4 @@ proof fn true_news_keeps_a_view_true(before: View, after: View, news: [End], tru
   require every end in news { is_among(true_ends, end.publisher, end.generation) }
 
   claim after.knows_only(true_ends)
-
-  prove every name, generation in after.ended { after.has_ended(name, generation) }
 }
