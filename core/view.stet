@@ -147,7 +147,8 @@ fn View.hear(
       }
   }
 
-  if publisher == @owner { return [] }
+  // 0 is never newer, which saves the lookup in a cluster that doesn't tick.
+  if heartbeat == 0 or publisher == @owner { return [] }
   edit held = @replicas.get(publisher) else return []
   if held.generation != generation { return [] }
   if held.pulse.hear(heartbeat) { [Change { publisher, event: :up }] } else { [] }
