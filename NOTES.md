@@ -1,8 +1,7 @@
 # Notes
 
 ## Open questions about the spec
-- **May a departed node that's still running be named in its own exchanges?** Departed members should take no room once the news has spread, but a node that has left can't tell when that is, and one that was removed has to be told. So the messages to and from such a node still name it. No others do.
-- **Should a removed node go on learning?** It's told by the refusal `removed`, which a caller can't overlook, and a refusal changes nothing. So until it starts again, it takes no facts and no news of other ends from a peer that knows. The alternative is a field beside the changes.
+None.
 
 ## Rules that must always hold
 1. **No gaps.** In a run that hasn't ended, a node's digest never claims a version while it lacks an earlier update that's still current.
@@ -13,8 +12,10 @@
 6. **The reported changes are exactly what happened to the view,** including who is up.
 7. **Everyone learns every fact in the end,** as long as nodes keep talking, some messages arrive and the budgets are equal. Ended runs are excepted. If budgets differ, a node can't relay a fact that's too large for it, or that publisher's later ones, and it never learns of a publisher whose name is too long for it.
 8. **An ended run never comes back.** Once a node knows that another's run has ended, no message, however late or repeated, brings that run or an earlier one back into its view.
-9. **A member is down just when the patience has run out** since its last sign of life. That's its joining, its restart, or a heartbeat of its current run that's newer than the one held. A node is never down to itself.
+9. **A member is down just when the node's current patience has run out** since its last sign of life. That's its joining, its restart, or a heartbeat of its current run that's newer than the one held. A node is never down to itself.
 10. **A run only ends if its node leaves, or a node that holds it as down removes it.** Its earlier runs end with it, and its later ones don't.
+11. **A node's patience is the last one that it was given.** No message or tick changes it.
+12. **Changing the patience changes no fact, version, generation or heartbeat,** and neither ends a run nor forgets an end.
 
 ## Other rules
 - One message in eight, on average, starts with a publisher that's picked at random, and not the one that's furthest behind.
@@ -31,6 +32,9 @@
 - News of ends takes its room in a message before any facts do.
 - A node that's sent the end of a run that it never held remembers it, and passes it on.
 - A node that has left still holds its own facts, can delete them, lists itself as up, and judges and relays the others. It sends none of its own facts, and is never told that it was removed.
+- A departed node that's still running may be named in its own exchanges. Once the news has spread, no others name it.
+- A removed node is told by the refusal `removed`, and takes nothing from that message.
+- A change of patience itself reports each member that it makes down or up, in order of name. So raising it brings a down member back up with no sign of life, if its silence is shorter than the new patience, and that member can't be removed until it's down again.
 - Facts that were set together may arrive in different messages.
 - A node accepts a message that's larger than its own budget.
 - A message in the format from before heartbeats is refused as `malformed`.
