@@ -42,11 +42,8 @@ pub type Node {
   // updates.
   claim every name, _ in @view.replicas { wire.budget_for_name(name) <= @budget }
   claim every update in @view.own().updates { wire.can_send(@budget, @view.owner, update) }
-  claim every method {
-    @budget == old @budget
-      and @view.owner == old @view.owner
-      and @view.patience == old @view.patience
-  }
+  claim every method { @budget == old @budget and @view.owner == old @view.owner }
+  claim every method except [set_patience] { @view.patience == old @view.patience }
 
   // It never forgets that another's run has ended, and never holds that run or an earlier one.
   claim every method {
@@ -192,6 +189,15 @@ pub fn Node.tick(edit self) -> List<Change> {
   claim every i in 1..result.size { result[i - 1].publisher <= result[i].publisher }
 
   @view.tick()
+}
+
+// How many ticks without a sign of life make a member down.
+pub fn Node.patience(self) -> Patience { @view.patience }
+
+// Takes effect at once, and the ticks that have passed still count. Returns a `down` or an `up` for
+// each member that the new patience judges differently, in order of name.
+pub fn Node.set_patience(edit self, patience: Patience) -> List<Change> {
+  @view.set_patience(patience)
 }
 
 // Ends this node's run. Keep exchanging for a few rounds, so that the news gets out.

@@ -21,6 +21,13 @@ pub fn Pulse.wait(edit self, patience: Patience) -> Bool {
   true
 }
 
+// Judges the silence so far by a new patience, and returns whether that changed the verdict.
+pub fn Pulse.rejudge(edit self, patience: Patience) -> Bool {
+  was_down = @is_down
+  @is_down = @silent_ticks >= patience
+  @is_down != was_down
+}
+
 // Takes in a heartbeat of this run, and returns whether the member has just come up.
 pub fn Pulse.hear(edit self, heartbeat: Heartbeat) -> Bool {
   if heartbeat <= @heartbeat { return false }

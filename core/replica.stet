@@ -27,7 +27,7 @@ pub type Event =
   | set(Text, Text)  // A key, and its new value.
   | deleted(Text)
   | down  // The node's patience with the publisher has run out. Its facts stay.
-  | up    // It was down, and a newer heartbeat has arrived.
+  | up    // It was down, and a newer heartbeat has arrived or the patience was raised enough.
   | left  // Its run has ended. A `deleted` follows for each of its facts.
 
 // Holds the latest known update of each key, oldest first. An overwritten update is dropped, so it

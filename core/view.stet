@@ -100,6 +100,22 @@ pub fn View.tick(edit self) -> List<Change> {
   changes
 }
 
+// Returns who has gone down or come up, in order of name.
+pub fn View.set_patience(edit self, patience: Patience) -> List<Change> {
+  if patience == @patience { return [] }
+  @patience = patience
+
+  var changes = List<Change>()
+  for name, edit held in @replicas {
+    if held.pulse.rejudge(patience) {
+      changes.push(Change { publisher: name, event: if held.pulse.is_down { :down } else { :up } })
+    }
+  }
+
+  changes.sort_by(change => change.publisher)
+  changes
+}
+
 // Takes in a digest's heartbeats, and returns who has come up.
 pub fn View.hear_digest(edit self, digest: Digest) -> List<Change> {
   claim @has_facts_of(old self) and @own() == (old self).own() and @is_no_older_than(old self)

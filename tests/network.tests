@@ -1,5 +1,5 @@
 // Nodes that are called by name, on a network that keeps every message and what each node reported.
-import gossip { Change, Generation, Name, Node }
+import gossip { Change, Generation, Name, Node, Patience }
 
 pub data Network {
   nodes: Map<Name, Node> = Map(),
@@ -32,6 +32,10 @@ pub fn Network.clear_news(edit self) {
 
 pub fn Network.tick(edit self, name: Name, times: Int = 1) {
   for _ in 0..times { @record(name, @nodes[name].tick()) }
+}
+
+pub fn Network.set_patience(edit self, name: Name, patience: Patience) {
+  @record(name, @nodes[name].set_patience(patience))
 }
 
 pub fn Network.remove(edit self, remover: Name, member: Str) {
