@@ -1,15 +1,16 @@
 // Runs a cluster on a network that loses, repeats, delays and misdelivers messages. After each
 // step, the rules in NOTES.md are checked against a full history of what everyone has published.
-import gossip { Change, Name, Node, Position }
+import gossip { Change, Name, Node, Patience, Position }
 import random { Rng }
 import ./helpers { exchange }
-import ./judge { Judge, patience }
+import ./judge { Judge }
 
 // With the smallest budget, a digest has room for only four of these.
 const names: List<Name> = ["alder", "birch", "cedar", "hazel", "larch", "maple"]
 const everyone = [0, 1, 2, 3, 4, 5]
 const budgets = [102, 150, 1200]
 const first_generation = 1 << 60
+const first_patience = 3
 
 type Facts = Map<Text, Text>
 
@@ -35,8 +36,8 @@ fn Cluster.new(budget: Size) -> Cluster {
 }
 
 fn Member.start(name: Name, budget: Size, earlier_runs: List<List<Write>>) -> Member {
-  node = Node.new(name, first_generation + earlier_runs.size, budget, patience)
-  Member { node, runs: earlier_runs + [List<Write>()], judge: Judge.new(name) }
+  node = Node.new(name, first_generation + earlier_runs.size, budget, first_patience)
+  Member { node, runs: earlier_runs + [List<Write>()], judge: Judge.new(name, first_patience) }
 }
 
 fn Member.generation(self) -> Int { first_generation + @runs.size - 1 }
@@ -69,6 +70,13 @@ fn Cluster.restart(edit self, index: Size) {
 fn Member.tick(edit self) {
   @judge.tick()
   changes = @node.tick()
+  expect changes.map(change => change.publisher).is_sorted()
+  @follow(changes)
+}
+
+fn Member.set_patience(edit self, patience: Patience) {
+  @judge.patience = patience
+  changes = @node.set_patience(patience)
   expect changes.map(change => change.publisher).is_sorted()
   @follow(changes)
 }
@@ -144,6 +152,7 @@ fn Member.follow(edit self, changes: [Change]) {
   }
 
   expect departed.all((_, facts) => facts.is_empty())
+  expect @node.patience() == @judge.patience
   expect @node.publishers() == names.filter(name => @judge.is_up(name) is not none)
   expect @node.up_members() == names.filter(name => @judge.is_up(name) == true)
   for name in names {
@@ -243,9 +252,13 @@ test "the rules hold on a bad network, and everyone agrees once it heals" {
 
 test "the rules hold as members tick, leave and are removed, and each known end spreads" {
   var cluster = Cluster.new(each(budgets)), rng = random.new(each(0..20))
+  patience_varies = each(false, true)
   for _ in 0..1500 {
     cluster.take_random_step(edit rng)
     if rng.below(8) == 0 { cluster.take_membership_step(edit rng) }
+    if patience_varies and rng.below(16) == 0 {
+      cluster.members[rng.below(names.size)].set_patience(1 + rng.below(8))
+    }
   }
 
   staying =

@@ -1,9 +1,7 @@
 // A slow model of whom one node should hold, and hold as up. It goes only by the node's own calls
 // and the messages that it took.
-import gossip { Generation, Name }
+import gossip { Generation, Name, Patience }
 import ../core/wire
-
-pub const patience = 3
 
 // One run's heartbeat, as a message gives it.
 data Beat { name: Name, generation: Generation, heartbeat: Int }
@@ -12,12 +10,13 @@ data Sign { beat: Beat, at_tick: Int }
 
 pub type Judge {
   name: Name,
+  pub patience: Patience,
   ticks: Int = 0,
   signs: List<Sign> = [],
   ends: List<(Name, Generation)> = [],
 }
 
-pub fn Judge.new(name: Name) -> Judge { Judge { name } }
+pub fn Judge.new(name: Name, patience: Patience) -> Judge { Judge { name, patience } }
 
 pub fn Judge.tick(edit self) { @ticks += 1 }
 
@@ -49,7 +48,7 @@ pub fn Judge.is_up(self, name: Name) -> Bool? {
   if name == @name { return true }
   sign = try @last_sign(name)
   if @knows_ended(name, sign.beat.generation) { return none }
-  @ticks - sign.at_tick < patience
+  @ticks - sign.at_tick < @patience
 }
 
 // A node sends its own count of ticks, and the latest heartbeat that it has had from each other.
