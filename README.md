@@ -79,6 +79,7 @@ In a real program, a round is a second or so, and should be the same for every n
 | `set(key, value)` | Publishes a fact. It fails with `TooLarge` unless the name, key and value fit in the budget with about 46 bytes to spare, and with `HasLeft` after `leave`. |
 | `delete(key)` | Withdraws a fact. |
 | `tick()` | Makes a new heartbeat, and returns a `down` for each member with which the patience has just run out, in order of name. |
+| `patience()`, `set_patience(patience)` | Read and change the node's own patience, even after `leave`. A change returns a `down` or an `up` for each member that it now judges differently, in order of name. |
 | `start_exchange()` | Returns a message for any peer. The exchange carries updates both ways. |
 | `receive(message)` | Returns `replies`, `changes` and `skipped` (see Budgets). Each change names a publisher, and its event is `joined`, `restarted`, `set(key, value)`, `deleted(key)`, `up` or `left`. |
 | `get(publisher, key)`, `facts(publisher)`, `publishers()` | Read the node's view, which includes its own facts. |
@@ -92,6 +93,8 @@ In a real program, a round is a second or so, and should be the same for every n
 ## Who is alive
 A sign of life is a member's joining, its restart, or a heartbeat of its current run that's newer than the one held. A new fact isn't one. A node reports a member `down` when it has ticked `patience` times since the last sign, and `up` at the next newer heartbeat. Joining or restarting makes a member up with no further report. A down member keeps its facts, which are still relayed.
 
+A new patience takes effect at once, and the ticks that have passed still count. Lowering it reports `down` each member that has already been silent for that long, and raising it reports `up` each down member that hasn't. Peers aren't told.
+
 Heartbeats travel in digests, so the more names there are, the longer each waits for its turn:
 
 | Nodes | Least patience with no false alarm | Use |
@@ -101,6 +104,19 @@ Heartbeats travel in digests, so the more names there are, the longer each waits
 | 200 | 64 | 120 |
 
 Each is the worst of five runs of bench/patience.stet (2,000 rounds, seeds 1 to 5), with the default budget, 21-byte names, five facts each, a time for the generation, one exchange a round from each node, and one message in ten lost. Longer runs meet longer silences, so the last column about doubles it. Longer names, a smaller budget or more loss need more.
+
+To keep the patience in step with a cluster that grows or shrinks, do this each round, before the tick:
+
+```stet
+wanted = max(20, node.publishers().size * 3 / 5)  // This gives the table's last column.
+changes = node.set_patience(max(wanted, node.patience() - 1))
+report(node, changes)
+```
+
+- **Count `publishers`, and not `up_members`,** since a down member takes its room in digests until it's removed.
+- **Raise it at once, but lower it by one a round,** since a silence that began in the larger cluster still counts.
+
+Under the table's conditions, that reported nobody down in five runs in which 30 nodes grew to 200 and shrank back. Lowering it at once reported somebody down in all five.
 
 When a member leaves or is removed, each node that holds that run or an earlier one reports `left` and a `deleted` for each fact, and drops the member. A later run is untouched, and is reported as `joined` where the member had gone. A peer is told when its digest lists the ended run, so once nobody holds it, it takes no room in any message between the others.
 
@@ -152,7 +168,7 @@ The proofs are about `Node`'s calls and the real bytes between them. They don't 
 
 ## What's only tested
 - Every node learns every fact in the end, apart from those of ended runs. The proof shows that each reply makes progress, but the rest depends on chance: that partial digests come to cover every name, and that a quiet publisher isn't starved. tests/cluster.tests checks that a cluster agrees once its bad network heals, and tests/budgets.tests that nodes with different budgets learn all that can reach them.
-- That heartbeats and news of ends reach everyone, and how soon. tests/cluster.tests checks who is held and who is up against a slow model, and tests/scale.tests runs 100 nodes with no false alarm, and 30 after 1,000 others have come and gone.
+- That heartbeats and news of ends reach everyone, and how soon. tests/cluster.tests checks who is held and who is up against a slow model, and tests/scale.tests runs 100 nodes with no false alarm, and 30 after 1,000 others have come and gone. It also runs the advice on patience, from 30 nodes to 200 and back.
 - The first share usually goes to the publisher that's furthest behind, ties go by chance, and each run of each node has its own random stream.
 - That a partial digest starts at a random name, and that `Node` fills its whole budget.
 - The exact sizes at which a name or a fact is refused, and that damaged bytes are refused.

@@ -1,5 +1,5 @@
 // Clusters of a real size, in which each node starts one exchange a round with a random peer.
-import gossip { Name, Node }
+import gossip { Name, Node, Patience }
 import random { Rng }
 
 type Crowd {
@@ -9,13 +9,23 @@ type Crowd {
   mentions_of_guests: Int = 0,  // How many messages have named a member that's called a guest.
 }
 
-fn Crowd.new(size: Size, facts_each: Size, seed: Int) -> Crowd {
-  var nodes = List.filled_by(size, index => Node.new("node-{index.zero_pad(4)}.example.com", 1))
-  for edit node in nodes {
-    for index in 0..facts_each { node.set("key-{index}", "value-{index}") }
-  }
+fn Crowd.new(
+  size: Size,
+  facts_each: Size,
+  seed: Int,
+  patience: Patience = gossip.default_patience,
+) -> Crowd {
+  var crowd = Crowd { nodes: [], rng: random.new(seed) }
+  crowd.grow_to(size, facts_each, patience)
+  crowd
+}
 
-  Crowd { nodes, rng: random.new(seed) }
+fn Crowd.grow_to(edit self, size: Size, facts_each: Size, patience: Patience) {
+  while @nodes.size < size {
+    var node = Node.new("node-{@nodes.size.zero_pad(4)}.example.com", 1, patience: patience)
+    for index in 0..facts_each { node.set("key-{index}", "value-{index}") }
+    @nodes.push(node)
+  }
 }
 
 fn Crowd.send(edit self, message: [u8], sender: Int, receiver: Int) {
@@ -102,4 +112,46 @@ test "100 nodes on a lossy network raise no false alarm, and all notice one that
   expect reports.size == 99 and reports.all(name => name == stopped.name())
   running = crowd.nodes.map(node => Name(node.name()))
   expect crowd.nodes.all(node => node.up_members() == running and node.publishers().size == 100)
+}
+
+test "30 nodes that raise their patience as 70 more start raise no false alarm" {
+  set_time_limit(120s)
+  var crowd = Crowd { ..Crowd.new(30, facts_each: 5, seed: 1, patience: 20), loss: 0.1 }
+  for round in 0..250 {
+    if round == 50 {
+      for edit node in crowd.nodes { expect node.set_patience(60).is_empty() }
+      crowd.grow_to(100, facts_each: 5, patience: 60)
+    }
+
+    expect crowd.tick().is_empty()
+    crowd.run_round()
+  }
+
+  for node in crowd.nodes {
+    expect node.up_members().size == 100
+    expect crowd.nodes[..30].all(first => node.position(first.name())?.generation == 1)
+  }
+}
+
+test "the README's patience raises no false alarm as 30 nodes grow to 200 and shrink back" {
+  set_time_limit(120s)
+  var crowd = Crowd { ..Crowd.new(30, facts_each: 5, seed: 1), loss: 0.1 }
+  for round in 0..300 {
+    if round == 50 { crowd.grow_to(200, facts_each: 5, patience: 20) }
+    if round == 150 {
+      expect crowd.nodes.all(node => node.patience() == 120)
+      for edit node in crowd.nodes[30..] { node.leave() }
+    }
+
+    if round == 180 { crowd.nodes.truncate(30) }
+    for edit node in crowd.nodes {
+      wanted = max(20, node.publishers().size * 3 / 5)
+      expect node.set_patience(max(wanted, node.patience() - 1)).is_empty()
+    }
+
+    expect crowd.tick().is_empty()
+    crowd.run_round()
+  }
+
+  expect crowd.nodes.all(node => node.patience() == 20 and node.up_members().size == 30)
 }
