@@ -146,15 +146,16 @@ The proofs are about `Node`'s calls and the real bytes between them. They don't 
 - Updates from before a restart that the node knows of are ignored, and none that it held outlives the news of a restart.
 - A name that's too long for the node doesn't hold back the other publishers in a message, and is always reported, unless the message is refused as `removed`.
 - A digest is refused as `superseded` just when it shows this node's name further on than this node is.
-- A member is down just when the node has ticked `patience` times since its last sign of life, and a node is never down to itself. Each tick is one new heartbeat, and changes no fact or version. A node sends the heartbeats that it holds, and keeps the latest that it's given for each run that it holds.
+- A member is down just when the node's ticks since its last sign of life have reached the current patience, and a node is never down to itself. Each tick is one new heartbeat, and changes no fact or version. A node sends the heartbeats that it holds, and keeps the latest that it's given for each run that it holds.
+- A node's patience is the last one that it was given. Changing it changes no fact, version, generation, heartbeat or count of ticks, and neither ends a run nor forgets an end. Giving it the same one again does nothing.
 - A node never forgets that another's run has ended, and never again holds that run or an earlier one.
 - `remove` succeeds just for a member that's down, and ends just the run that's held and its earlier ones. A refused removal changes nothing, and nor does leaving again.
 - A node takes every other member's end from a message that it accepts. It refuses one as `removed` just when that has the end of its own run or a later one, and it hasn't left.
 - The reply to a digest tells of the node's own leaving, and of the peer's removal if the node knows of it. It has the end of each other run that the digest lists, unless it's too full of ends, and no others. That's for names that aren't too long for the node.
-- Replaying the changes from `receive`, `tick` or `remove` on the old view gives exactly the new one, including who is up. Each `joined`, `set`, `deleted`, `down`, `up` and `left` is news. A known publisher is reported as `left` just when its run ended, and otherwise as `restarted` just when its generation rose. A tick's reports are in order of name.
+- Replaying the changes from `receive`, `tick`, `set_patience` or `remove` on the old view gives exactly the new one, including who is up. Each `joined`, `set`, `deleted`, `down`, `up` and `left` is news. A known publisher is reported as `left` just when its run ended, and otherwise as `restarted` just when its generation rose. The reports from `tick` and `set_patience` are in order of name.
 - Every message that a node makes reads back as it was written (core/layout.stet).
 
-**For a cluster of any size** (proved.stet), after any series of starts, restarts, sets, deletes, ticks, leavings, removals and exchanges, on a network that loses, repeats, delays and misdelivers messages. This assumes that every message was made by one of these nodes, that a name has one live node, and that its generation rises at each restart.
+**For a cluster of any size** (proved.stet), after any series of starts, restarts, sets, deletes, ticks, changes of patience, leavings, removals and exchanges, on a network that loses, repeats, delays and misdelivers messages. This assumes that every message was made by one of these nodes, that a name has one live node, and that its generation rises at each restart.
 - No digest claims a version while its node lacks an earlier update that's still current.
 - A node that has reached a publisher's own position has exactly that publisher's facts.
 - No node takes a run to have ended, unless it or a later one really left or was removed.
@@ -171,6 +172,7 @@ The proofs are about `Node`'s calls and the real bytes between them. They don't 
 - That heartbeats and news of ends reach everyone, and how soon. tests/cluster.tests checks who is held and who is up against a slow model, and tests/scale.tests runs 100 nodes with no false alarm, and 30 after 1,000 others have come and gone. It also runs the advice on patience, from 30 nodes to 200 and back.
 - The first share usually goes to the publisher that's furthest behind, ties go by chance, and each run of each node has its own random stream.
 - That a partial digest starts at a random name, and that `Node` fills its whole budget.
+- That a change of patience leaves a node's messages the same, byte for byte.
 - The exact sizes at which a name or a fact is refused, and that damaged bytes are refused.
 - The order in which the changes of a restart or an end are reported, the order of `up_members`, and what `publishers` returns.
 

@@ -43,7 +43,9 @@ pub type Node {
   claim every name, _ in @view.replicas { wire.budget_for_name(name) <= @budget }
   claim every update in @view.own().updates { wire.can_send(@budget, @view.owner, update) }
   claim every method { @budget == old @budget and @view.owner == old @view.owner }
-  claim every method except [set_patience] { @view.patience == old @view.patience }
+
+  // Its patience is the last one that it was given.
+  claim every method except [set_patience] { @patience() == (old self).patience() }
 
   // It never forgets that another's run has ended, and never holds that run or an earlier one.
   claim every method {
@@ -115,7 +117,7 @@ pub fn Node.new(
   claim if succeeds {
     result.budget == budget
       and result.name() == name
-      and result.view.patience == patience
+      and result.patience() == patience
       and result.view == View.new(name, generation, patience)
   }
 
@@ -197,6 +199,12 @@ pub fn Node.patience(self) -> Patience { @view.patience }
 // Takes effect at once, and the ticks that have passed still count. Returns a `down` or an `up` for
 // each member that the new patience judges differently, in order of name.
 pub fn Node.set_patience(edit self, patience: Patience) -> List<Change> {
+  claim @patience() == patience
+  claim @view.has_facts_of(old @view) and signs.are_unchanged(old @view, @view)
+  claim mirror.are_exact(result, old @view, @view)
+  claim every i in 1..result.size { result[i - 1].publisher <= result[i].publisher }
+  claim if patience == old @view.patience { identical(self, old self) and result.is_empty() }
+
   @view.set_patience(patience)
 }
 

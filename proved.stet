@@ -81,6 +81,15 @@ pub fn Cluster.tick(edit self, name: Name) {
   }
 }
 
+pub fn Cluster.set_patience(edit self, name: Name, patience: Patience) {
+  require @nodes.has(name)
+
+  _ = @nodes[name].set_patience(patience)
+  prove every other: Name {
+    source_of(@nodes, other).is_no_older_than(source_of(old @nodes, other))
+  }
+}
+
 pub fn Cluster.leave(edit self, name: Name) {
   require @nodes.has(name)
 

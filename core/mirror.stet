@@ -118,12 +118,16 @@ proof fn changes_replay_in_turn(
     == after_changes(after_changes(start, first, name, key), second, name, key)
 }
 
-pub proof fn one_down_each_is_exact(changes: [Change], before: View, after: View) {
-  require after.has_facts_of(before) and every change in changes { change.event is :down }
+pub proof fn one_report_each_is_exact(changes: [Change], event: Event, before: View, after: View) {
+  require event is :down | :up
+  require after.has_facts_of(before) and every change in changes { change.event == event }
   require every name: Name {
-    (not is_down(before, name) or is_down(after, name))
-      and changes.count_of(Change { publisher: name, event: :down })
-        == if is_down(after, name) and not is_down(before, name) { 1 } else { 0 }
+    times = changes.count_of(Change { publisher: name, event })
+    if is_down(after, name) == is_down(before, name) {
+      times == 0
+    } else {
+      times == 1 and is_down(after, name) == (event is :down)
+    }
   }
 
   claim are_exact(changes, before, after)
@@ -133,7 +137,7 @@ pub proof fn one_down_each_is_exact(changes: [Change], before: View, after: View
       after_changes(in_view(before, name, key), changes, name, key) == in_view(after, name, key)
     }
   } by {
-    downs_replay_in_any_order(in_view(before, name, key), changes, name, key)
+    reports_replay_in_any_order(in_view(before, name, key), changes, event, name, key)
   }
 }
 
@@ -141,11 +145,17 @@ pub spec fn is_down(view: View, name: Name) -> Bool {
   view.replicas.get(name) is some(held) and held.pulse.is_down
 }
 
-proof fn downs_replay_in_any_order(start: Seen, changes: [Change], name: Name, key: Str) {
-  spec times = changes.count_of(Change { publisher: name, event: :down })
+proof fn reports_replay_in_any_order(
+  start: Seen,
+  changes: [Change],
+  event: Event,
+  name: Name,
+  key: Str,
+) {
+  spec times = changes.count_of(Change { publisher: name, event })
 
-  require times <= 1 and every change in changes { change.event is :down }
+  require times <= 1 and every change in changes { change.event == event }
 
   claim after_changes(start, changes, name, key)
-    == if times == 1 { after_event(start, :down, key) } else { start }
+    == if times == 1 { after_event(start, event, key) } else { start }
 }

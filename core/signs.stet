@@ -16,6 +16,14 @@ pub spec fn has_ticked(before: View, after: View) -> Bool {
   }
 }
 
+// Nobody has a new heartbeat, or a longer or shorter silence.
+pub spec fn are_unchanged(before: View, after: View) -> Bool {
+  every name, held in after.replicas {
+    (earlier, later) = (pulse_of(before, name, held.generation), held.pulse)
+    later.heartbeat == earlier.heartbeat and later.silent_ticks == earlier.silent_ticks
+  }
+}
+
 // Joining, restarting or a newer heartbeat ends a member's silence, and nothing else changes it.
 pub spec fn are_counted(before: View, after: View) -> Bool {
   every name, held in after.replicas {

@@ -96,23 +96,41 @@ pub fn View.tick(edit self) -> List<Change> {
   }
 
   changes.sort_by(change => change.publisher)
-  proof mirror.one_down_each_is_exact(changes, old self, self)
+  proof mirror.one_report_each_is_exact(changes, :down, old self, self)
   changes
 }
 
 // Returns who has gone down or come up, in order of name.
 pub fn View.set_patience(edit self, patience: Patience) -> List<Change> {
+  claim @patience == patience
+  claim @has_facts_of(old self) and signs.are_unchanged(old self, self)
+  claim mirror.are_exact(result, old self, self)
+  claim every i in 1..result.size { result[i - 1].publisher <= result[i].publisher }
+  claim if patience == old @patience { identical(self, old self) and result.is_empty() }
+
   if patience == @patience { return [] }
+  event: Event = if patience < @patience { :down } else { :up }
   @patience = patience
 
   var changes = List<Change>()
   for name, edit held in @replicas {
-    if held.pulse.rejudge(patience) {
-      changes.push(Change { publisher: name, event: if held.pulse.is_down { :down } else { :up } })
+    invariant every change in changes { change.event == event }
+    invariant every other: Name {
+      changes.count_of(Change { publisher: other, event })
+        == if not _rest.has(other)
+            and (old @replicas).get(other) is some(earlier)
+            and earlier.pulse.is_down != (earlier.pulse.silent_ticks >= patience) {
+              1
+            } else {
+              0
+            }
     }
+
+    if held.pulse.rejudge(patience) { changes.push(Change { publisher: name, event }) }
   }
 
   changes.sort_by(change => change.publisher)
+  proof mirror.one_report_each_is_exact(changes, event, old self, self)
   changes
 }
 
