@@ -134,47 +134,71 @@ There are two limits:
 - **Speed.** In bench/main.stet, 100 nodes with five facts each agree from nothing in 8 rounds. 1,000 nodes take 119 rounds, at about 0.2 ms an exchange. An update takes time in proportion to its publisher's keys, so two nodes with 10,000 each agree in 0.4 s, and with 50,000 in 11 s.
 
 ## What's proved
-The proofs are about `Node`'s calls and the real bytes between them. They don't cover running out of memory.
+A *run* is one generation of one node, and it *ends* when that node leaves or is removed. A node's *view* is all that it holds. A *share* is one publisher's updates in a message. A digest *covers* the names that it asks about, including any that its node hasn't heard of. No proof allows for running out of memory.
 
-**For one node, whatever bytes it receives** (gossip.stet):
-- No message from `start_exchange` or `receive` has more bytes than the budget. Both calls always end, and never panic.
-- Each of its digests covers every name, or else lists at least two and covers every name from each to the next.
-- An exchange ends after at most four messages: two digests, and one message of updates for each.
-- `set` and `delete` change just that key of the node's own facts, and a change takes the next version. A refused fact or message changes nothing, and no message changes the node's own facts.
-- A node never goes back to a publisher's earlier generation, and never takes an update at or below a version that it has reached. It drops an update only for a later one of the same key, at a restart, or when its run has ended.
-- If another publisher's updates start just where the node has got to, it takes them to their end, unless that name is too long for it, that run has ended, or the same message has a later restart or this node's removal.
-- Updates from before a restart that the node knows of are ignored, and none that it held outlives the news of a restart.
-- A name that's too long for the node doesn't hold back the other publishers in a message, and is always reported, unless the message is refused as `removed`.
-- A digest is refused as `superseded` just when it shows this node's name further on than this node is.
-- A member is down just when the node's ticks since its last sign of life have reached the current patience, and a node is never down to itself. Each tick is one new heartbeat, and changes no fact or version. A node sends the heartbeats that it holds, and keeps the latest that it's given for each run that it holds.
+**For one node, whatever bytes it receives** (gossip.stet)
+
+Messages:
+- No message from `start_exchange` or `receive` has more bytes than the budget. Both calls always finish, and never panic.
+- Every message that a node makes reads back as it was written (core/layout.stet).
+- A digest covers every name, or else an unbroken range with at least two known names in it. It lists every known name that it covers.
+- An exchange has at most four messages: two digests, and one message of updates for each.
+- A refused message changes nothing.
+- A digest is refused as `superseded` just when its list of publishers has this node's name further on than this node is. A partial digest may not list that name.
+- A share whose publisher's name is too long for the node doesn't hold back the other shares. If the message is accepted, that name is in `skipped`.
+
+Facts:
+- `set` and `delete` change just that key of the node's own facts, and a change takes the next version. A refused fact changes nothing, and no message changes the node's own facts.
+- A node never goes back to a publisher's earlier generation. Once it knows of a restart, it holds no update from before it.
+- Within a run, a node never takes an update at or below a version that it has reached. It drops an update only for a later one of the same key, at a restart, or when that run has ended.
+- A node takes the whole of another publisher's share if that starts just where the node has got to. The exceptions are a name that's too long, a run that has ended, and a message that also has a later restart or this node's removal.
+
+Who is alive:
+- A member is down just when the node's ticks since its last sign of life have reached the current patience. A node is never down to itself.
+- Each tick is one new heartbeat, and changes no fact or version. A node sends the heartbeats that it holds, and keeps the latest that it's given for each run that it holds.
 - A node's patience is the last one that it was given. Changing it changes no fact, version, generation, heartbeat or count of ticks, and neither ends a run nor forgets an end. Giving it the same one again does nothing.
+
+Leaving and removal:
 - A node never forgets that another's run has ended, and never again holds that run or an earlier one.
 - `remove` succeeds just for a member that's down, and ends just the run that's held and its earlier ones. A refused removal changes nothing, and nor does leaving again.
-- A node takes every other member's end from a message that it accepts. It refuses one as `removed` just when that has the end of its own run or a later one, and it hasn't left.
-- The reply to a digest tells of the node's own leaving, and of the peer's removal if the node knows of it. It has the end of each other run that the digest lists, unless it's too full of ends, and no others. That's for names that aren't too long for the node.
-- Replaying the changes from `receive`, `tick`, `set_patience` or `remove` on the old view gives exactly the new one, including who is up. Each `joined`, `set`, `deleted`, `down`, `up` and `left` is news. A known publisher is reported as `left` just when its run ended, and otherwise as `restarted` just when its generation rose. The reports from `tick` and `set_patience` are in order of name.
-- Every message that a node makes reads back as it was written (core/layout.stet).
+- A node learns of every other member's end in a message that it accepts.
+- A message is refused as `removed` just when it has the end of the node's own run or a later one, and the node hasn't left.
+- The reply to a digest tells of the node's own leaving, and of the peer's removal if the node knows of it. As far as there's room, it also tells of each known end of a run that the digest lists, and it tells of no others. An end may be left out if its name is too long for the node.
 
-**For a cluster of any size** (proved.stet), after any series of starts, restarts, sets, deletes, ticks, changes of patience, leavings, removals and exchanges, on a network that loses, repeats, delays and misdelivers messages. This assumes that every message was made by one of these nodes, that a name has one live node, and that its generation rises at each restart.
+Reported changes:
+- Replaying the changes from `receive`, `tick`, `set_patience` or `remove` on the old view gives exactly the new one, including who is up. Each `joined`, `set`, `deleted`, `down`, `up` and `left` is news.
+- A known publisher is reported as `left` just when the node learns that its run ended, and otherwise as `restarted` just when its generation rose.
+- The reports from `tick` and `set_patience` are in order of name.
+
+**For a cluster of any size** (proved.stet)
+
+These hold after any series of starts, restarts, sets, deletes, ticks, changes of patience, leavings, removals and exchanges, on a network that loses, repeats, delays and misdelivers messages. They assume that every message arrives just as one of these nodes made it, that a name has one live node, and that its generation rises at each restart.
 - No digest claims a version while its node lacks an earlier update that's still current.
-- A node that has reached a publisher's own position has exactly that publisher's facts.
-- No node takes a run to have ended, unless it or a later one really left or was removed.
+- A node that has reached a publisher's own generation and version has exactly that publisher's facts.
+- No node takes a run to have ended, unless that run or a later one really left or was removed.
 - No message is refused, unless its receiver's run has really ended, or the budgets differ and all its publishers' names are too long.
-- If all the nodes have had one budget, each can send any fact that it holds, and gossip never stalls: when a peer is ahead of a node on a publisher that the node's digest covers, the peer's first reply takes that node further with some publisher, or tells it of an end that's new to it. That's for a node whose view hasn't changed since it made the digest, and a peer that neither holds a run which the node knows to have ended, nor knows that the node's has.
+- If all the nodes have had one budget, any fact that a node holds fits in a message by itself. It may not fit beside news of an end, and a node that has left puts its own end in every message of updates.
+- With one budget, gossip makes progress. If a peer is ahead of a node on a publisher that the node's digest covers, the peer's first reply takes the node further with some publisher, or tells it of a new end. That isn't proved if:
+  - the node's view has changed since it made the digest,
+  - the peer holds a run that the node knows to have ended, which may be the peer's own, or
+  - the peer knows that the node's run has ended.
 
-**For choosing what goes in a message** (core/selection.stet and core/summary.stet):
-- Each publisher's share starts just where the peer's digest says that it has got to, skips nothing that the sender holds, and is news to that peer.
-- A covered publisher's next update is only left out if it doesn't fit in the room that's left, or is the sender's own after it has left. A digest lists every known name that it covers.
+**For choosing what goes in a message** (core/selection.stet)
+- Each share starts just where the peer's digest says that it has got to, skips nothing that the sender holds, and is news to that peer.
+- A covered publisher's next update is only left out if it doesn't fit in the room that's left, or is the sender's own after it has left.
 - From the second share on, those furthest behind come first, and no share takes room that a publisher who's further behind could have used.
 
+The last two are proved of the function that chooses. That `Node` gives it all the room, and sends just what it chose, is only tested.
+
 ## What's only tested
-- Every node learns every fact in the end, apart from those of ended runs. The proof shows that each reply makes progress, but the rest depends on chance: that partial digests come to cover every name, and that a quiet publisher isn't starved. tests/cluster.tests checks that a cluster agrees once its bad network heals, and tests/budgets.tests that nodes with different budgets learn all that can reach them.
+- Every node learns every fact in the end, apart from those of ended runs. But while a publisher rewrites its facts faster than they can be sent, some of its keys may never arrive. The proof shows that a reply makes progress, but the rest depends on chance: that partial digests come to cover every name, and that a quiet publisher isn't starved. tests/cluster.tests checks that a cluster agrees once its bad network heals, and tests/budgets.tests that nodes with different budgets learn all that can reach them.
 - That heartbeats and news of ends reach everyone, and how soon. tests/cluster.tests checks who is held and who is up against a slow model, and tests/scale.tests runs 100 nodes with no false alarm, and 30 after 1,000 others have come and gone. It also runs the advice on patience, from 30 nodes to 200 and back.
 - The first share usually goes to the publisher that's furthest behind, ties go by chance, and each run of each node has its own random stream.
-- That a partial digest starts at a random name, and that `Node` fills its whole budget.
+- That a partial digest starts at a random name.
 - That a change of patience leaves a node's messages the same, byte for byte.
-- The exact sizes at which a name or a fact is refused, and that damaged bytes are refused.
+- The exact sizes at which a name or a fact is refused.
+- That a message is refused if it's cut short, runs on or breaks the format. There's no checksum, so other damage, such as a changed byte in a value, is believed.
 - The order in which the changes of a restart or an end are reported, the order of `up_members`, and what `publishers` returns.
 
 ## What's checked at run time
-The build keeps guards on some lookups and arithmetic, and `stet add` counts those and four loops. The proofs above show that in `start_exchange` and `receive`, no guard fails and every loop ends. The other calls have no such proof: `set`, `delete` and `tick` would panic after 2^63 changes or ticks in one run.
+The build keeps guards on some lookups and arithmetic, and `stet add` counts those and four loops. The proofs above show that in `start_exchange` and `receive`, no guard fails and every loop ends. The other calls have no such proof: `set`, `delete` and `tick` would panic after 2^63 changes or ticks in one run. Passing a patience below 1 panics too.
