@@ -11,7 +11,7 @@ All from a separate project, through `stet add`:
 - The README's advice on patience, growing from 30 nodes to 40, 50, 200 and 500 (three seeds each) and to 1,000 (one seed). Nobody was reported down in 800 rounds.
 - Busy clusters, a mass departure, flipped bits, and two live runs with one name.
 
-The clusters here have the conditions of the README's table, and follow its advice on patience.
+Unless it says otherwise, the clusters of 30 or more have the conditions of the README's table, and follow its advice on patience.
 
 ### Bugs
 1. **A node that has left can't relay a fact that's near the largest size.** This is minor, since any peer that hasn't left can still relay it.
