@@ -1,6 +1,10 @@
 // Nodes that are called by name, on a network that keeps every message and what each node reported.
 import gossip { Change, Generation, Name, Node, Patience }
 
+// These take as much room in a message as a real time and a real host's name do.
+pub const usual_generation = 1_800_000_000_000
+pub const ip: Name = "ip-10-0-0-12.eu-west-1.compute.internal"
+
 pub data Network {
   nodes: Map<Name, Node> = Map(),
   sent: List<List<u8>> = [],
@@ -13,13 +17,24 @@ pub fn Network.of(names: [Name], budget: Size = gossip.default_budget) -> Networ
   network
 }
 
+// Its nodes have the usual generation and the default patience.
+pub fn Network.usual(names: [Name], budget: Size = gossip.default_budget) -> Network {
+  var network = Network {}
+  for name in names {
+    network.start(name, usual_generation, budget, gossip.default_patience)
+  }
+
+  network
+}
+
 pub fn Network.start(
   edit self,
   name: Name,
   generation: Generation = 1,
   budget: Size = gossip.default_budget,
+  patience: Patience = 3,
 ) {
-  @nodes[name] = Node.new(name, generation, budget, patience: 3)
+  @nodes[name] = Node.new(name, generation, budget, patience)
   @reports[name] = []
 }
 
@@ -48,8 +63,8 @@ pub fn Network.exchange(edit self, opener: Name, peer: Name) {
   }
 }
 
-pub fn Network.talk(edit self, opener: Name, peer: Name) {
-  for _ in 0..3 { @exchange(opener, peer) }
+pub fn Network.talk(edit self, opener: Name, peer: Name, exchanges: Int = 3) {
+  for _ in 0..exchanges { @exchange(opener, peer) }
 }
 
 // Everyone talks with everyone, and what they report is dropped.
