@@ -327,6 +327,13 @@ pub fn Node.receive(edit self, bytes: [u8]) -> Received fails Refusal {
         or (result.replies.first() is some(reply) and traffic.advances(reply, @view, peer)))
   }
 
+  // No news of an end crowds those updates out, even if either node has left.
+  claim if succeeds
+      and wire.decode(bytes) is some(:opening(peer) | :answer(peer))
+      and traffic.can_help(@budget, @view, peer) {
+    any reply in result.replies { traffic.helps(reply, @view, peer) }
+  }
+
   // A digest gets the news of ends that's due to its sender.
   claim if succeeds and wire.decode(bytes) is some(:opening(peer) | :answer(peer)) {
     every end: End {

@@ -46,6 +46,20 @@ pub spec fn advances(bytes: [u8], sender: View, peer: Digest) -> Bool {
   }
 }
 
+// The bytes have a share that takes the digest's sender further with a publisher that it asked
+// about.
+pub spec fn helps(bytes: [u8], sender: View, peer: Digest) -> Bool {
+  any message: wire.Message {
+    wire.spells(bytes, message)
+      and message is :updates(_, shares)
+      and any share in shares { is_of_use(share, sender, peer) }
+  }
+}
+
+pub spec fn is_of_use(share: Share, sender: View, peer: Digest) -> Bool {
+  is_wanted(share.publisher, sender, peer) and share.delta.advances(peer.position(share.publisher))
+}
+
 // It's the owner's own leaving, or else the latest known end of a run that the digest names.
 pub spec fn is_owed(end: End, view: View, peer: Digest) -> Bool {
   view.knows_of(end)

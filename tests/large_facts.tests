@@ -49,3 +49,44 @@ test "a large fact doesn't keep a node from being told that it was removed" {
   expect net.reports[ip][0]
     == "refused: this node was removed, and needs a generation above {usual_generation}"
 }
+
+type Budget = Int where 204 <= it <= 1200  // The least is what ip's name needs.
+type SpareBytes = Int where 0 <= it <= 100
+
+// What another member does before each exchange, which only the relay hears of.
+type Churn = nothing | leaves | restarts
+
+test "any fact that's accepted is relayed, whoever has left and whatever other news there is" (
+  budget: Budget,
+  spare: SpareBytes,
+  relay_leaves: Bool,
+  reader_leaves: Bool,
+  churn: Churn,
+) {
+  (relay, reader) = (Name("r".repeat(ip.size)), Name("s".repeat(ip.size)))
+  var net = Network.usual(["ann", relay, reader], budget)
+  value = "v".repeat(budget - 49 - spare)
+  net.nodes["ann"].set("k", value)
+  net.talk("ann", relay, exchanges: 20)
+  if relay_leaves { net.nodes[relay].leave() }
+  if reader_leaves { net.nodes[reader].leave() }
+
+  for round in 0..100 {
+    if churn is not :nothing {
+      net.start(ip, usual_generation + 2 * round, budget)
+      net.talk(ip, reader)
+      if churn is :leaves {
+        net.nodes[ip].leave()
+      } else {
+        net.start(ip, usual_generation + 2 * round + 1, budget)
+      }
+
+      net.talk(ip, relay)
+    }
+
+    net.exchange(relay, reader)
+    if net.nodes[reader].get("ann", "k") == value { break }
+  }
+
+  expect net.nodes[reader].get("ann", "k") == value
+}
