@@ -16,6 +16,7 @@ None.
 10. **A run only ends if its node leaves, or a node that holds it as down removes it.** Its earlier runs end with it, and its later ones don't.
 11. **A node's patience is the last one that it was given.** No message or tick changes it.
 12. **Changing the patience changes no fact, version, generation or heartbeat,** and neither ends a run nor forgets an end.
+13. **With equal budgets, any fact that was accepted can reach any node that wasn't removed, and be relayed by it,** even if that node has left. Ended runs' own facts are excepted.
 
 ## Other rules
 - One message in eight, on average, starts with a publisher that's picked at random, and not the one that's furthest behind.
@@ -29,11 +30,10 @@ None.
 - A restart is reported as `restarted` and then a `deleted` for each old fact, even one that the new run sets again.
 - A publisher is reported as `joined` or `restarted` even if it has no facts, or none that fit in that message.
 - A peer that knows of both a run's end and a later run sends the end first, so that's reported as `left` and then `joined`. A node that meets the later run first reports `restarted`, and no `left`.
-- News of ends takes its room in a message before any facts do.
 - A node that's sent the end of a run that it never held remembers it, and passes it on.
 - A node that has left still holds its own facts, can delete them, lists itself as up, and judges and relays the others. It sends none of its own facts, and is never told that it was removed.
 - A departed node that's still running may be named in its own exchanges. Once the news has spread, no others name it.
-- A removed node is told by the refusal `removed`, and takes nothing from that message.
+- A removed node is told by the refusal `removed`, and takes nothing from that message. It still takes any facts that follow in a message of their own.
 - A change of patience itself reports each member that it makes down or up, in order of name. So raising it brings a down member back up with no sign of life, if its silence is shorter than the new patience, and that member can't be removed until it's down again.
 - Facts that were set together may arrive in different messages.
 - A node accepts a message that's larger than its own budget.

@@ -125,7 +125,8 @@ There are two limits:
 - **A node that hasn't heard of an end can still learn that run from a stale peer.** It reports `joined`, and then `left` once a peer that knows sees it in a digest. A node that restarts has forgotten every end.
 
 ## What to know
-- **Sharing a message.** After any news of ends, the publisher with the most missing updates goes first, oldest update first, and the room that's left goes to the next. Overwritten updates are never sent. About one message in eight starts with a random publisher, so that a busy one can't shut out the rest.
+- **Sharing a message.** The publisher with the most missing updates goes first, oldest update first, and the room that's left goes to the next. Overwritten updates are never sent. About one message in eight starts with a random publisher, so that a busy one can't shut out the rest.
+- **News of ends** goes first, and gets a message of its own unless it fits beside the facts. So an exchange has at most six messages.
 - **Large clusters.** A digest that doesn't fit lists a run of names, from a random one, and the exchange covers just those.
 - **Restarts.** A higher generation drops all of a publisher's earlier facts. Never use one twice, since that can't always be detected. Using two copies of one `Node` does just that, so pass it with `edit`, and use only the stored one once it's in a list or a record.
 - **Budgets.** Give every node the same one. A node can't relay a fact that's too large for its own, or that publisher's later updates. Nor can it learn of a publisher whose name is too long for it. `receive` lists those in `skipped`, and takes the rest of the message. Peers keep sending them, which leaves less room for the rest.
@@ -142,7 +143,7 @@ Messages:
 - No message from `start_exchange` or `receive` has more bytes than the budget. Both calls always finish, and never panic.
 - Every message that a node makes reads back as it was written (core/layout.stet).
 - A digest covers every name, or else an unbroken range with at least two known names in it. It lists every known name that it covers.
-- An exchange has at most four messages: two digests, and one message of updates for each.
+- An exchange has at most six messages: two digests, and two messages of updates for each.
 - A refused message changes nothing.
 - A digest is refused as `superseded` just when its list of publishers has this node's name further on than this node is. A partial digest may not list that name.
 - A share whose publisher's name is too long for the node doesn't hold back the other shares. If the message is accepted, that name is in `skipped`.
@@ -151,6 +152,7 @@ Facts:
 - `set` and `delete` change just that key of the node's own facts, and a change takes the next version. A refused fact changes nothing, and no message changes the node's own facts.
 - A node never goes back to a publisher's earlier generation. Once it knows of a restart, it holds no update from before it.
 - Within a run, a node never takes an update at or below a version that it has reached. It drops an update only for a later one of the same key, at a restart, or when that run has ended.
+- If a digest is behind on a publisher that it covers, and the node's budget can relay that publisher, then some reply has a share that's news to the peer, whatever ends are due and whoever has left. The node's own facts are excepted once it has left.
 - A node takes the whole of another publisher's share if that starts just where the node has got to. The exceptions are a name that's too long, a run that has ended, and a message that also has a later restart or this node's removal.
 
 Who is alive:
@@ -177,7 +179,7 @@ These hold after any series of starts, restarts, sets, deletes, ticks, changes o
 - A node that has reached a publisher's own generation and version has exactly that publisher's facts.
 - No node takes a run to have ended, unless that run or a later one really left or was removed.
 - No message is refused, unless its receiver's run has really ended, or the budgets differ and all its publishers' names are too long.
-- If all the nodes have had one budget, any fact that a node holds fits in a message by itself. It may not fit beside news of an end, and a node that has left puts its own end in every message of updates.
+- If all the nodes have had one budget, any fact that a node holds fits in a message by itself.
 - With one budget, gossip makes progress. If a peer is ahead of a node on a publisher that the node's digest covers, the peer's first reply takes the node further with some publisher, or tells it of a new end. That isn't proved if:
   - the node's view has changed since it made the digest,
   - the peer holds a run that the node knows to have ended, which may be the peer's own, or

@@ -302,12 +302,12 @@ pub fn Node.receive(edit self, bytes: [u8]) -> Received fails Refusal {
     }
   }
 
-  // An exchange ends: a digest gets at most one message of updates, and updates get no reply.
+  // An exchange ends: a digest gets at most two messages of updates, and updates get no reply.
   claim if succeeds {
     match wire.decode(bytes) {
-      some(:opening(_)) => result.replies.size == 1
-        or (result.replies.size == 2 and traffic.is_updates(result.replies[0]))
-      some(:answer(_)) => result.replies.size <= 1
+      some(:opening(_)) => 1 <= result.replies.size <= 3
+        and every i in 0..result.replies.size - 1 { traffic.is_updates(result.replies[i]) }
+      some(:answer(_)) => result.replies.size <= 2
         and every reply in result.replies { traffic.is_updates(reply) }
       else => result.replies.is_empty()
     }
@@ -445,17 +445,21 @@ fn Node.refusal(self, message: wire.Message) -> Refusal? {
 
 fn Node.digest(edit self) -> Digest { summary.summarize(@view, @budget, edit @rng) }
 
-// Returns one message, or none at all if there's nothing to tell the peer.
+// Returns no message if there's nothing to tell the peer. A fact may need a whole message, so the
+// ends get one of their own unless they fit beside the facts.
 fn Node.updates_for(edit self, peer: Digest) -> List<List<u8>> {
   claim identical(@view, old @view)
-  claim result.size <= 1 and every reply in result { traffic.is_updates(reply) }
+  claim result.size <= 2 and every reply in result { traffic.is_updates(reply) }
   claim every reply in result { reply.size <= @budget and traffic.is_cut_from(reply, @view) }
   claim every reply in result { traffic.advances(reply, @view, peer) }
-  claim if @view.has_left or traffic.can_help(@budget, @view, peer) { result.size == 1 }
+  claim if @view.has_left { result.size > 0 }
+  claim if traffic.can_help(@budget, @view, peer) {
+    result.last() is some(reply) and traffic.helps(reply, @view, peer)
+  }
 
   claim every end: End {
     if traffic.is_owed(end, @view, peer) and wire.budget_for_name(end.publisher) <= @budget {
-      result.size == 1 and traffic.tells(result[0], end, @view, peer, @budget)
+      result.size > 0 and traffic.tells(result[0], end, @view, peer, @budget)
     }
   }
 
@@ -465,8 +469,16 @@ fn Node.updates_for(edit self, peer: Digest) -> List<List<u8>> {
   }
 
   prove every end in ends { @view.knows_of(end) }
-  shares = selection.select(@view, peer, @budget - ends.sum(wire.end_size), edit @rng)
-  if ends.is_empty() and shares.is_empty() { [] } else { [wire.encode(:updates(ends, shares))] }
+  shares = selection.select(@view, peer, @budget, edit @rng)
+  if ends.is_empty() and shares.is_empty() { return [] }
+
+  proof traffic.updates_say(ends, shares, @view, peer, @budget)
+  whole = wire.encode(:updates(ends, shares))
+  if whole.size <= @budget { return [whole] }
+
+  proof traffic.updates_say(ends, [], @view, peer, @budget)
+  proof traffic.updates_say([], shares, @view, peer, @budget)
+  [wire.encode(:updates(ends, [])), wire.encode(:updates([], shares))]
 }
 
 // The claims are written in these terms.

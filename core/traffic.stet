@@ -135,6 +135,29 @@ spec fn can_relay(budget: Int, publisher: Name, updates: [Update]) -> Bool {
     and every update in updates { wire.can_send(budget, publisher, update) }
 }
 
+// What holds of some ends and shares holds of the bytes that spell them.
+pub proof fn updates_say(
+  ends: List<End>,
+  shares: List<Share>,
+  sender: View,
+  peer: Digest,
+  budget: Int,
+) {
+  spec bytes = wire.message_bytes(:updates(ends, shares))
+
+  require ends.size + shares.size > 0
+  require every end in ends { is_owed(end, sender, peer) }
+  require every share in shares { share.is_cut_from(sender) and is_of_use(share, sender, peer) }
+
+  claim is_updates(bytes) and is_cut_from(bytes, sender) and advances(bytes, sender, peer)
+  claim if any share in shares { is_of_use(share, sender, peer) } { helps(bytes, sender, peer) }
+  claim every end: End {
+    if is_told(end, ends, sender, peer, budget) { tells(bytes, end, sender, peer, budget) }
+  }
+
+  prove wire.spells(bytes, :updates(ends, shares))
+}
+
 proof fn what_is_sent_can_be_relayed(bytes: [u8], sender: View, budget: Int) {
   about is_cut_from(bytes, sender), can_relay_message(budget, bytes)
 
