@@ -1,11 +1,14 @@
 // Clusters of a real size, in which each node starts one exchange a round with a random peer.
-import gossip { Name, Node, Patience }
+import gossip { Generation, Name, Node, Patience }
 import random { Rng }
+import ./network { usual_generation }
 
 type Crowd {
   nodes: List<Node>,
   rng: Rng,
   loss: F64 = 0.0,
+  generation: Generation = 1,
+  restart_reports: Int = 0,
   mentions_of_guests: Int = 0,  // How many messages have named a member that's called a guest.
 }
 
@@ -22,7 +25,8 @@ fn Crowd.new(
 
 fn Crowd.grow_to(edit self, size: Size, facts_each: Size, patience: Patience) {
   while @nodes.size < size {
-    var node = Node.new("node-{@nodes.size.zero_pad(4)}.example.com", 1, patience: patience)
+    var node =
+      Node.new("node-{@nodes.size.zero_pad(4)}.example.com", @generation, patience: patience)
     for index in 0..facts_each { node.set("key-{index}", "value-{index}") }
     @nodes.push(node)
   }
@@ -33,8 +37,11 @@ fn Crowd.send(edit self, message: [u8], sender: Int, receiver: Int) {
   if message.contains("guest") { @mentions_of_guests += 1 }
   if @rng.chance(@loss) { return }
 
+  received = @nodes[receiver].receive(message)
+  @restart_reports += received.changes.count(change => change.event is :restarted)
+
   // allow(may-not-terminate): an exchange is at most three messages deep.
-  for reply in @nodes[receiver].receive(message).replies { @send(reply, receiver, sender) }
+  for reply in received.replies { @send(reply, receiver, sender) }
 }
 
 fn Crowd.open_exchange(edit self, opener: Int) {
@@ -154,4 +161,30 @@ test "the README's patience raises no false alarm as 30 nodes grow to 200 and sh
   }
 
   expect crowd.nodes.all(node => node.patience() == 20 and node.up_members().size == 30)
+}
+
+test "a busy cluster soon knows of a quiet node's restart, and never reports it down" {
+  set_time_limit(120s)
+  (size, patience, rounds) = each((100, 60, 50), (30, 20, 15))
+  rng = random.new(each(1..=3))
+  var crowd = Crowd { nodes: [], rng, loss: 0.1, generation: usual_generation }
+  crowd.grow_to(size, facts_each: 5, patience)
+  quiet = Name(crowd.nodes[0].name())
+  for round in 0..70 + rounds {
+    if round >= 40 {
+      for edit node in crowd.nodes[1..] {
+        for key in 0..10 { node.set("load-{key}", round.zero_pad(4)) }
+      }
+    }
+
+    if round == 70 {
+      crowd.nodes[0] = Node.new(quiet, usual_generation + 1, patience: patience)
+      crowd.nodes[0].set("address", "new")
+    }
+
+    expect not crowd.tick().has(quiet)
+    crowd.run_round()
+  }
+
+  expect crowd.restart_reports == size - 1
 }
