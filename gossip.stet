@@ -350,6 +350,15 @@ pub fn Node.receive(edit self, bytes: [u8]) -> Received fails Refusal {
     }
   }
 
+  // No fact holds back the news of a restart.
+  claim if succeeds and wire.decode(bytes) is some(:opening(peer) | :answer(peer)) {
+    every name, held in @view.replicas {
+      if traffic.has_missed_restart(peer, name, @view) {
+        result.replies.first() is some(reply) and traffic.announces(reply, name, held, @budget)
+      }
+    }
+  }
+
   // Each sign of life counts, and nothing else does.
   claim signs.are_counted(old @view, @view)
   claim if succeeds and wire.decode(bytes) is some(:opening(peer) | :answer(peer)) {

@@ -104,6 +104,40 @@ pub spec fn is_wanted(name: Name, view: View, peer: Digest) -> Bool {
   peer.covers(name) and (name != view.owner or not view.has_left)
 }
 
+// The digest asks about this publisher, and lists an earlier run than the view holds. Or it lists
+// none, and the view knows that there was an earlier one, which ended.
+pub spec fn has_missed_restart(peer: Digest, name: Name, view: View) -> Bool {
+  is_wanted(name, view, peer)
+    and view.replicas.get(name) is some(held)
+    and if peer.position(name) is some(listed) {
+      listed.generation < held.generation
+    } else {
+      view.ended.has(name)
+    }
+}
+
+// The bytes tell of this run, or else have no facts and are too full of other news.
+pub spec fn announces(bytes: [u8], name: Name, held: Replica, budget: Int) -> Bool {
+  any message: wire.Message {
+    wire.spells(bytes, message)
+      and message is :updates(ends, shares)
+      and is_announced(name, held, ends, shares, budget)
+  }
+}
+
+pub spec fn is_announced(
+  name: Name,
+  held: Replica,
+  ends: [End],
+  shares: [Share],
+  budget: Int,
+) -> Bool {
+  if any share in shares { share.is_about(name, held.generation) } { return true }
+  size = wire.empty_share_size(name, held.generation, 0, held.pulse.heartbeat)
+  (every share in shares { share.delta.updates.is_empty() })
+    and ends.sum(wire.end_size) + wire.updates_size(shares) + size > budget
+}
+
 // The digest's sender is behind on a publisher that it covers, and that this budget can relay.
 pub spec fn can_help(budget: Int, view: View, peer: Digest) -> Bool {
   any name, held in view.replicas {
