@@ -17,6 +17,7 @@ None.
 11. **A node's patience is the last one that it was given.** No message or tick changes it.
 12. **Changing the patience changes no fact, version, generation or heartbeat,** and neither ends a run nor forgets an end.
 13. **With equal budgets, any fact that was accepted can reach any node that wasn't removed, and be relayed by it,** even if that node has left. Ended runs' own facts are excepted.
+14. **Other publishers' facts, however many, never hold back the news of a restart.**
 
 ## Other rules
 - One message in eight, on average, starts with a publisher that's picked at random, and not the one that's furthest behind.
@@ -30,6 +31,7 @@ None.
 - A restart is reported as `restarted` and then a `deleted` for each old fact, even one that the new run sets again.
 - A publisher is reported as `joined` or `restarted` even if it has no facts, or none that fit in that message.
 - A peer that knows of both a run's end and a later run sends the end first, so that's reported as `left` and then `joined`. A node that meets the later run first reports `restarted`, and no `left`.
+- A member that comes back after a node has dropped it counts as a restart for rule 14 if the sender knows that an earlier run ended. Otherwise the sender can't tell it from a newcomer, and it waits its turn.
 - A node that's sent the end of a run that it never held remembers it, and passes it on.
 - A node that has left still holds its own facts, can delete them, lists itself as up, and judges and relays the others. It sends none of its own facts, and is never told that it was removed.
 - A departed node that's still running may be named in its own exchanges. Once the news has spread, no others name it.

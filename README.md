@@ -126,7 +126,7 @@ There are two limits:
 
 ## What to know
 - **Sharing a message.** The publisher with the most missing updates goes first, oldest update first, and the room that's left goes to the next. Overwritten updates are never sent. About one message in eight starts with a random publisher, so that a busy one can't shut out the rest.
-- **News of ends** goes first, and gets a message of its own unless it fits beside the facts. So an exchange has at most six messages.
+- **News of ends and restarts** never waits for facts, and gets a message of its own unless it fits beside them. So an exchange has at most six messages. A restart drops the old run's facts at once, but the new run's wait their turn, and so does a newcomer's joining.
 - **Large clusters.** A digest that doesn't fit lists a run of names, from a random one, and the exchange covers just those.
 - **Restarts.** A higher generation drops all of a publisher's earlier facts. Never use one twice, since that can't always be detected. Using two copies of one `Node` does just that, so pass it with `edit`, and use only the stored one once it's in a list or a record.
 - **Budgets.** Give every node the same one. A node can't relay a fact that's too large for its own, or that publisher's later updates. Nor can it learn of a publisher whose name is too long for it. `receive` lists those in `skipped`, and takes the rest of the message. Peers keep sending them, which leaves less room for the rest.
@@ -158,6 +158,7 @@ Facts:
 Who is alive:
 - A member is down just when the node's ticks since its last sign of life have reached the current patience. A node is never down to itself.
 - Each tick is one new heartbeat, and changes no fact or version. A node sends the heartbeats that it holds, and keeps the latest that it's given for each run that it holds.
+- No fact holds back the news of a restart. The first reply to a digest tells of each restart that the digest covers and has missed, unless that reply has no facts and is full of other news. That includes a member that the digest doesn't list, if the node knows that its earlier run ended. A node that has left doesn't tell of its own.
 - A node's patience is the last one that it was given. Changing it changes no fact, version, generation, heartbeat or count of ticks, and neither ends a run nor forgets an end. Giving it the same one again does nothing.
 
 Leaving and removal:

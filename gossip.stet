@@ -8,10 +8,9 @@ import fnv
 import random { Rng }
 import ./core/digest { Digest }
 import ./core/mirror
-import ./core/notices
 import ./core/pulse
 import ./core/replica { Replica }
-import ./core/selection
+import ./core/response
 import ./core/signs
 import ./core/summary
 import ./core/traffic
@@ -454,40 +453,8 @@ fn Node.refusal(self, message: wire.Message) -> Refusal? {
 
 fn Node.digest(edit self) -> Digest { summary.summarize(@view, @budget, edit @rng) }
 
-// Returns no message if there's nothing to tell the peer. A fact may need a whole message, so the
-// ends get one of their own unless they fit beside the facts.
 fn Node.updates_for(edit self, peer: Digest) -> List<List<u8>> {
-  claim identical(@view, old @view)
-  claim result.size <= 2 and every reply in result { traffic.is_updates(reply) }
-  claim every reply in result { reply.size <= @budget and traffic.is_cut_from(reply, @view) }
-  claim every reply in result { traffic.advances(reply, @view, peer) }
-  claim if @view.has_left { result.size > 0 }
-  claim if traffic.can_help(@budget, @view, peer) {
-    result.last() is some(reply) and traffic.helps(reply, @view, peer)
-  }
-
-  claim every end: End {
-    if traffic.is_owed(end, @view, peer) and wire.budget_for_name(end.publisher) <= @budget {
-      result.size > 0 and traffic.tells(result[0], end, @view, peer, @budget)
-    }
-  }
-
-  ends = notices.select(@view, peer, @budget)
-  prove if @view.has_left {
-    traffic.is_owed(End { publisher: @view.owner, generation: @view.own().generation }, @view, peer)
-  }
-
-  prove every end in ends { @view.knows_of(end) }
-  shares = selection.select(@view, peer, @budget, edit @rng)
-  if ends.is_empty() and shares.is_empty() { return [] }
-
-  proof traffic.updates_say(ends, shares, @view, peer, @budget)
-  whole = wire.encode(:updates(ends, shares))
-  if whole.size <= @budget { return [whole] }
-
-  proof traffic.updates_say(ends, [], @view, peer, @budget)
-  proof traffic.updates_say([], shares, @view, peer, @budget)
-  [wire.encode(:updates(ends, [])), wire.encode(:updates([], shares))]
+  response.updates_for(peer, @view, @budget, edit @rng)
 }
 
 // The claims are written in these terms.

@@ -11,16 +11,24 @@ import ./wire
 const lottery_odds = 8
 
 // How far a peer is behind on one publisher.
-data Lag {
+pub data Lag {
   publisher: Name,
   after: Version,          // The peer has everything up to here.
   missing_updates: Size,   // Overwritten ones don't count, since they'll never be sent.
   lacks_generation: Bool,  // The peer hasn't heard of the publisher, or of its restart.
+  is_listed: Bool,         // The peer holds some run of the publisher.
 }
 
 // Returns the shares of one message for the peer that sent this digest.
-pub fn select(view: View, digest: Digest, budget: Int, edit rng: Rng) -> List<Share> {
+pub fn select(
+  view: View,
+  digest: Digest,
+  take lags: List<Lag>,
+  budget: Int,
+  edit rng: Rng,
+) -> List<Share> {
   require budget >= wire.empty_updates_size
+  proved require are_lags(lags, view, digest)
   claim every share in result { share.is_cut_from(view) }
   claim wire.updates_size(result) <= budget
 
@@ -60,18 +68,12 @@ pub fn select(view: View, digest: Digest, budget: Int, edit rng: Rng) -> List<Sh
     }
   }
 
-  var lags = find_lags(view, digest)
   rank(edit lags, edit rng)
   fill(view, lags, budget - wire.empty_updates_size)
 }
 
-fn find_lags(view: View, digest: Digest) -> List<Lag> {
-  claim every lag in result { lag.is_between(view, digest) }
-  claim every name, held in view.replicas {
-    if is_wanted(name, view, digest) and held.is_ahead_of(digest.position(name)) {
-      result.has(lag_of(name, held, digest.position(name)))
-    }
-  }
+pub fn find_lags(view: View, digest: Digest) -> List<Lag> {
+  claim are_lags(result, view, digest)
 
   positions = digest.positions()
   view.replicas.filter_map((publisher, held) => {
@@ -90,11 +92,23 @@ fn find_lag(publisher: Name, held: Replica, peer: Position?) -> Lag? {
     if position >= held.position() { return none }
     if position.generation == held.generation {
       missing_updates = held.updates_after(position.version).size
-      return Lag { publisher, after: position.version, missing_updates, lacks_generation: false }
+      return Lag {
+        publisher,
+        after: position.version,
+        missing_updates,
+        lacks_generation: false,
+        is_listed: true,
+      }
     }
   }
 
-  Lag { publisher, after: 0, missing_updates: held.updates.size, lacks_generation: true }
+  Lag {
+    publisher,
+    after: 0,
+    missing_updates: held.updates.size,
+    lacks_generation: true,
+    is_listed: peer is not none,
+  }
 }
 
 // Puts those furthest behind first. Ties go by chance, so that a node's peers don't all send it the
@@ -201,6 +215,16 @@ spec fn lag_of(publisher: Name, held: Replica, peer: Position?) -> Lag {
     after,
     missing_updates: held.updates.count(update => update.version > after),
     lacks_generation: peer?.generation != held.generation,
+    is_listed: peer is not none,
+  }
+}
+
+// These are just the publishers on which the digest's sender wants what the view holds.
+pub spec fn are_lags(lags: [Lag], view: View, digest: Digest) -> Bool {
+  (every lag in lags { lag.is_between(view, digest) }) and every name, held in view.replicas {
+    if is_wanted(name, view, digest) and held.is_ahead_of(digest.position(name)) {
+      lags.has(lag_of(name, held, digest.position(name)))
+    }
   }
 }
 

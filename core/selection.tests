@@ -34,7 +34,7 @@ fn summary(shares: [Share]) -> Text {
 fn tally(known: View, peer: Digest, budget: Int) -> Map<Text, Int> {
   var rng = random.new(1), counts = Map<Text, Int>()
   for _ in 0..800 {
-    counts.increment(summary(select(known, peer, budget, edit rng)))
+    counts.increment(summary(select(known, peer, find_lags(known, peer), budget, edit rng)))
   }
 
   counts

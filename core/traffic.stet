@@ -189,6 +189,10 @@ pub proof fn updates_say(
     if is_told(end, ends, sender, peer, budget) { tells(bytes, end, sender, peer, budget) }
   }
 
+  claim every name, held in sender.replicas {
+    if is_announced(name, held, ends, shares, budget) { announces(bytes, name, held, budget) }
+  }
+
   prove wire.spells(bytes, :updates(ends, shares))
 }
 

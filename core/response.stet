@@ -1,0 +1,126 @@
+// Makes the messages of updates that answer a digest. News of ends and restarts can't wait for
+// facts, and a fact may need a whole message. So unless one message holds both, each gets its own.
+import random { Rng }
+import ./digest { Digest }
+import ./notices
+import ./restarts
+import ./selection
+import ./traffic
+import ./view { End, Share, View }
+import ./wire
+
+// Returns no message if there's nothing to tell the peer.
+pub fn updates_for(peer: Digest, view: View, budget: Size, edit rng: Rng) -> List<List<u8>> {
+  proved require every name, _ in view.replicas { wire.budget_for_name(name) <= budget }
+  claim result.size <= 2 and every reply in result { traffic.is_updates(reply) }
+  claim every reply in result { reply.size <= budget and traffic.is_cut_from(reply, view) }
+  claim every reply in result { traffic.advances(reply, view, peer) }
+  claim if view.has_left { result.size > 0 }
+  claim if traffic.can_help(budget, view, peer) {
+    result.last() is some(reply) and traffic.helps(reply, view, peer)
+  }
+
+  claim every end: End {
+    if traffic.is_owed(end, view, peer) and wire.budget_for_name(end.publisher) <= budget {
+      result.size > 0 and traffic.tells(result[0], end, view, peer, budget)
+    }
+  }
+
+  claim every name, held in view.replicas {
+    if traffic.has_missed_restart(peer, name, view) {
+      result.size > 0 and traffic.announces(result[0], name, held, budget)
+    }
+  }
+
+  ends = notices.select(view, peer, budget)
+  prove if view.has_left {
+    traffic.is_owed(End { publisher: view.owner, generation: view.own().generation }, view, peer)
+  }
+
+  lags = selection.find_lags(view, peer)
+  missed = restarts.missed_by(peer, view, lags)
+  var news_room = budget - wire.empty_updates_size - ends.sum(wire.end_size)
+  (first, waiting) = fit(missed.restarts, edit news_room)
+  announced = first + fit(missed.returns, edit news_room).0
+  prove every share in announced { restarts.is_due(share, view, peer) }
+  prove every name, held in view.replicas {
+    if traffic.has_missed_restart(peer, name, view) {
+      traffic.is_announced(name, held, ends, announced, budget)
+    }
+  } by {
+    prove wire.share_size(restarts.announcement(name, held))
+      == wire.empty_share_size(name, held.generation, 0, held.pulse.heartbeat)
+  }
+
+  // Returns take no room from facts, since a peer that can't list a name misses it for good.
+  var facts_room = budget - wire.empty_updates_size
+  (overflow, _) = fit(waiting, edit facts_room)
+  shares =
+    overflow + selection.select(view, peer, lags, wire.empty_updates_size + facts_room, edit rng)
+  prove every share in shares {
+    share.is_cut_from(view) and traffic.is_of_use(share, view, peer)
+  }
+
+  prove if traffic.can_help(budget, view, peer) { shares.size > 0 }
+  prove if shares.size > 0 { traffic.is_of_use(shares[0], view, peer) }
+  prove every name, _ in view.replicas {
+    if traffic.has_missed_restart(peer, name, view) { shares.size > 0 }
+  }
+
+  if ends.is_empty() and shares.is_empty() { return [] }
+
+  proof traffic.updates_say(ends, shares, view, peer, budget)
+  whole = wire.encode(:updates(ends, shares))
+  if whole.size <= budget and missed.are_among(shares) {
+    prove every name, held in view.replicas {
+      if traffic.has_missed_restart(peer, name, view) {
+        traffic.is_announced(name, held, ends, shares, budget)
+      }
+    } by {
+      prove (missed.restarts + missed.returns).has(restarts.announcement(name, held))
+      prove any share in shares { share.publisher == name }
+    }
+
+    return [whole]
+  }
+
+  prove shares.size > 0 and ends.size + announced.size > 0 by {
+    if (missed.restarts + missed.returns).first() is some(due) {
+      prove restarts.is_due(due, view, peer)
+      prove traffic.is_announced(
+        due.publisher,
+        view.replicas[due.publisher],
+        ends,
+        announced,
+        budget,
+      )
+    }
+  }
+
+  proof traffic.updates_say(ends, announced, view, peer, budget)
+  proof traffic.updates_say([], shares, view, peer, budget)
+  [wire.encode(:updates(ends, announced)), wire.encode(:updates([], shares))]
+}
+
+// Returns the announcements that fit, whose size it takes out of the room, and then the others.
+fn fit(shares: [Share], edit room: Int) -> (List<Share>, List<Share>) {
+  require room >= 0
+  proved require every share in shares { share.delta.after == 0 and share.delta.updates.is_empty() }
+  claim 0 <= room == old room - result.0.sum(wire.share_size)
+  claim every share in result.0 { shares.has(share) }
+  claim every share in result.1 { shares.has(share) }
+  claim every share in shares { result.0.has(share) or wire.share_size(share) > room }
+
+  var taken = List<Share>(), others = List<Share>()
+  for share in shares {
+    size = wire.empty_share_size(share.publisher, share.delta.generation, 0, share.heartbeat)
+    if size > room {
+      others.push(share)
+    } else {
+      room -= size
+      taken.push(share)
+    }
+  }
+
+  (taken, others)
+}

@@ -1,0 +1,66 @@
+// Finds the restarts that a peer has missed. Each is announced by a share with no updates, which is
+// small enough to go ahead of all facts. The new run's own facts wait their turn.
+import ./digest { Digest }
+import ./replica { Delta, Replica }
+import ./selection { Lag, are_lags }
+import ./traffic { has_missed_restart }
+import ./view { Name, Share, View }
+
+pub data Missed {
+  restarts: List<Share>,  // The peer still holds an earlier run.
+  returns: List<Share>,   // An earlier run has ended, and the peer holds none.
+}
+
+pub fn missed_by(peer: Digest, view: View, lags: [Lag]) -> Missed {
+  proved require are_lags(lags, view, peer)
+  claim every share in result.restarts { is_due(share, view, peer) }
+  claim every share in result.returns { is_due(share, view, peer) }
+  claim every name, held in view.replicas {
+    if has_missed_restart(peer, name, view) {
+      result.restarts.has(announcement(name, held)) or result.returns.has(announcement(name, held))
+    }
+  }
+
+  var restarts = List<Share>(), returns = List<Share>()
+  for index, lag in lags {
+    invariant every done in lags[..index] {
+      if has_missed_restart(peer, done.publisher, view) {
+        due = announcement(done.publisher, view.replicas[done.publisher])
+        restarts.has(due) or returns.has(due)
+      }
+    }
+
+    if not lag.lacks_generation { continue }
+    if lag.is_listed {
+      restarts.push(announcement(lag.publisher, view.replicas[lag.publisher]))
+    } else if view.ended.has(lag.publisher) {
+      returns.push(announcement(lag.publisher, view.replicas[lag.publisher]))
+    }
+  }
+
+  Missed { restarts, returns }
+}
+
+// Whether these shares make every announcement needless.
+pub fn Missed.are_among(self, shares: [Share]) -> Bool {
+  claim if result {
+    every due in @restarts + @returns {
+      any share in shares { share.publisher == due.publisher }
+    }
+  }
+
+  if @restarts.is_empty() and @returns.is_empty() { return true }
+  sent = Set.of(shares.map(share => share.publisher))
+  @restarts.all(due => sent.has(due.publisher)) and @returns.all(due => sent.has(due.publisher))
+}
+
+pub fn announcement(publisher: Name, held: Replica) -> Share {
+  delta = Delta { generation: held.generation, after: 0, updates: [] }
+  Share { publisher, delta, heartbeat: held.pulse.heartbeat }
+}
+
+pub spec fn is_due(share: Share, view: View, peer: Digest) -> Bool {
+  has_missed_restart(peer, share.publisher, view)
+    and view.replicas.get(share.publisher) is some(held)
+    and share == announcement(share.publisher, held)
+}
