@@ -1,5 +1,5 @@
 // Nodes that are called by name, on a network that keeps every message and what each node reported.
-import gossip { Change, Generation, Name, Node, Patience }
+import gossip { Change, Generation, Name, Node, Patience, Refusal }
 
 // These take as much room in a message as a real time and a real host's name do.
 pub const usual_generation = 1_800_000_000_000
@@ -9,6 +9,7 @@ pub data Network {
   nodes: Map<Name, Node> = Map(),
   sent: List<List<u8>> = [],
   reports: Map<Name, List<Text>> = Map(),
+  refusals: Map<Name, List<Refusal>> = Map(),
 }
 
 pub fn Network.of(names: [Name], budget: Size = gossip.default_budget) -> Network {
@@ -36,6 +37,7 @@ pub fn Network.start(
 ) {
   @nodes[name] = Node.new(name, generation, budget, patience)
   @reports[name] = []
+  @refusals[name] = []
 }
 
 // What a node has reported or refused since this was last asked.
@@ -87,6 +89,7 @@ pub fn Network.deliver(edit self, message: [u8], name: Name) -> List<List<u8>> {
   @sent.push(copy message)
   received = @nodes[name].receive(message) catch refusal {
     @reports[name].push("refused: {refusal}")
+    @refusals[name].push(refusal)
     return []
   }
 

@@ -1,0 +1,65 @@
+// What a run is told when its peer knows of a later one with the same name.
+import gossip { Generation, Name, Node, Refusal }
+import ./network { Network, usual_generation }
+
+// Each has a 21-byte name.
+fn add_members(edit node: Node, count: Size) {
+  for index in 0..count {
+    var member = Node.new("node-{index.zero_pad(4)}.example.com", usual_generation)
+    var stranger = Node.new("stranger", 1)
+    _ = node.receive(member.receive(stranger.start_exchange()).replies[0])
+  }
+}
+
+// The generation in each refusal that a node has made since this was last asked.
+fn warnings(edit net: Network, name: Name) -> List<Generation> {
+  replace(edit net.refusals[name], []).map(refusal => {
+    :removed(generation) | :superseded(generation) = refusal else panic("refused: {refusal}")
+    generation
+  })
+}
+
+// ann knows that cat's generation 100 left, and holds its generation 101.
+fn after_leaving_and_restarting() -> Network {
+  var net = Network.usual(["ann"])
+  net.start("cat", generation: 100)
+  net.talk("cat", "ann")
+  net.nodes["cat"].leave()
+  net.talk("cat", "ann")
+
+  net.start("cat", generation: 101)
+  net.nodes["cat"].set("address", "old")
+  net.tick("cat", times: 1000)
+  net.talk("cat", "ann")
+  net
+}
+
+test "starting above the generation in any refusal replaces the run that the peer holds" {
+  var net = after_leaving_and_restarting()
+  net.start("cat", generation: 5)
+  net.exchange("cat", "ann")
+  expect net.refusals["cat"] == [:removed(101), :superseded(101)]
+  expect net.nodes["ann"].position("cat")?.generation == 101
+
+  net.start("cat", generation: 102)
+  net.nodes["cat"].set("address", "new")
+  net.talk("cat", "ann")
+  expect net.reports["ann"].has("cat restarted") and net.nodes["ann"].get("cat", "address") == "new"
+}
+
+test "a large cluster gives the same generation, and the warning doesn't end that run" {
+  var net = after_leaving_and_restarting()
+  add_members(edit net.nodes["ann"], 200)
+  later = copy net.nodes["cat"]
+  net.start("cat", generation: 5)
+  net.sent.clear()
+  for round in 0..200 {
+    if round < 100 { net.exchange("cat", "ann") } else { net.exchange("ann", "cat") }
+    given = warnings(edit net, "cat")
+    expect not given.is_empty() and given.all(generation => generation == 101)
+  }
+
+  net.nodes["cat"] = later
+  net.replay("cat")
+  expect net.refusals["cat"].is_empty()
+}
