@@ -1,7 +1,7 @@
 // The proofs that a digest never hides a gap and that gossip never stalls, for a whole cluster of
 // real nodes. `Cluster` has a method for each thing that can happen, and each has to keep the
 // type's claims, so they hold after any series of them.
-import ./gossip { Generation, Name, Node, Patience }
+import ./gossip { Generation, Name, Node, Patience, Received, Refusal }
 import ./core/digest { Digest, Entry }
 import ./core/replica { Replica }
 import ./core/traffic {
@@ -265,6 +265,45 @@ fn take_reply(edit reader: Node, reply: [u8], sender: View, digest: Digest) {
       }
     }
   }
+}
+
+// Whichever message of an exchange a node refuses, it's given the highest generation of its name
+// that the peer knows of. The two are any nodes at all, so a clock may have gone back.
+pub fn a_refusal_gives_the_highest_generation(
+  take node: Node,
+  take peer: Node,
+  digest: Digest,
+  is_opening: Bool,
+  index: Size,
+) -> Refusal? {
+  proved require digest.describes(node.view)
+  claim if result is some(:removed(generation) | :superseded(generation)) {
+    is_highest(generation, old node.view.owner, old peer.view)
+  }
+
+  var messages: List<List<u8>> = [peer.start_exchange()]
+  message: wire.Message = if is_opening { :opening(digest) } else { :answer(digest) }
+  received = peer.receive(wire.encode(message)) catch _ { Received { replies: [], changes: [] } }
+  messages.extend(received.replies)
+  _ = node.receive(try messages.get(index)) catch refusal { return refusal }
+  none
+}
+
+// The view knows of this generation of the name, held or ended, and of no higher one.
+spec fn is_highest(generation: Generation, name: Name, view: View) -> Bool {
+  generation == max(view.position(name)?.generation else -1, view.ended.get(name) else -1)
+}
+
+// No message ends a run that's later than all that its sender knows to have ended, and has got as
+// far as its sender holds, whichever run the message was meant for.
+pub fn a_warning_never_ends_a_later_run(edit node: Node, bytes: [u8], sender: View) {
+  proved require is_cut_from(bytes, sender) and not sender.is_ahead_of(node.view, node.view.owner)
+  proved require sender.owner != node.view.owner
+    or sender.own().generation < node.view.own().generation
+  proved require not sender.has_ended(node.view.owner, node.view.own().generation)
+  claim succeeds or fails :name_too_long(_)
+
+  _ = node.receive(bytes)
 }
 
 spec fn is_stale(peer: View, reader: View) -> Bool {

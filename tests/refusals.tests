@@ -63,3 +63,50 @@ test "a large cluster gives the same generation, and the warning doesn't end tha
   net.replay("cat")
   expect net.refusals["cat"].is_empty()
 }
+
+type MemberCount = Int where 0 <= it <= 40
+type Budget = Int where 150 <= it <= 400  // The least is what the members' names need.
+
+// What became of one of cat's runs, once ann held it.
+type Fate = stopped | left | removed
+type Fates = List<Fate> where 1 <= it.size <= 4
+
+test "each refusal gives the latest run that the peer knows of, however full its messages are" (
+  fates: Fates,
+  budget: Budget,
+  departed: MemberCount,
+  ann_leaves: Bool,
+) {
+  var net = Network.of(["ann"], budget)
+  net.nodes["ann"].set("k", "v".repeat(budget - 49))
+  add_members(edit net.nodes["ann"], departed)
+  net.tick("ann", times: 3)
+  for name in net.nodes["ann"].publishers()[1..] { net.remove("ann", name) }
+
+  for index, fate in fates {
+    net.start("cat", usual_generation + index)
+    net.talk("cat", "ann")
+    match fate {
+      :stopped => {}
+      :left => {
+        net.nodes["cat"].leave()
+        net.talk("cat", "ann")
+      }
+      :removed => {
+        net.tick("ann", times: 3)
+        net.remove("ann", "cat")
+      }
+    }
+  }
+
+  if ann_leaves { net.nodes["ann"].leave() }
+
+  // This run is owed the end of every member that ann removed.
+  net.start("cat", generation: 5)
+  add_members(edit net.nodes["cat"], departed)
+  net.talk("cat", "ann")
+  net.talk("ann", "cat")
+  given = warnings(edit net, "cat")
+  expect given.size >= 6
+    and given.all(generation => generation == usual_generation + fates.size - 1)
+}
