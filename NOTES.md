@@ -18,6 +18,8 @@ None.
 12. **Changing the patience changes no fact, version, generation or heartbeat,** and neither ends a run nor forgets an end.
 13. **With equal budgets, any fact that was accepted can reach any node that wasn't removed, and be relayed by it,** even if that node has left. Ended runs' own facts are excepted.
 14. **Other publishers' facts, however many, never hold back the news of a restart.**
+15. **In its own exchanges, a node is never given a lower generation to start above than the peer knew of** for its name, held or ended.
+16. **Warning an old run never ends a later one.**
 
 ## Other rules
 - One message in eight, on average, starts with a publisher that's picked at random, and not the one that's furthest behind.

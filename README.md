@@ -90,6 +90,8 @@ In a real program, a round is a second or so, and should be the same for every n
 
 `receive` fails with `malformed`, with `name_too_long` if the message has nothing but publishers whose names are too long for this node's budget, or with `superseded(generation)` if the peer's digest shows a run with this node's name that has got further than this one. That can mean that the clock went back, so start a new node with a higher generation. It fails with `removed(generation)` if the peer knows that this node was removed. The node keeps its facts, but has to start again above that generation to be heard.
 
+In a node's own exchanges, both refusals give the highest generation of its name that the peer knows of, held or ended. But **a peer can't warn of a run that it hasn't heard of,** so starting just above that may still reuse a generation that another node holds. A saved counter avoids that.
+
 ## Who is alive
 A sign of life is a member's joining, its restart, or a heartbeat of its current run that's newer than the one held. A new fact isn't one. A node reports a member `down` when it has ticked `patience` times since the last sign, and `up` at the next newer heartbeat. Joining or restarting makes a member up with no further report. A down member keeps its facts, which are still relayed.
 
@@ -172,6 +174,10 @@ Reported changes:
 - Replaying the changes from `receive`, `tick`, `set_patience` or `remove` on the old view gives exactly the new one, including who is up. Each `joined`, `set`, `deleted`, `down`, `up` and `left` is news.
 - A known publisher is reported as `left` just when the node learns that its run ended, and otherwise as `restarted` just when its generation rose.
 - The reports from `tick` and `set_patience` are in order of name.
+
+**For any two nodes, even if a clock went back** (proved.stet)
+- If a node refuses its peer's digest, or a reply to its own, as `removed` or `superseded`, it's given the highest generation of its name that the peer held or knew to have ended.
+- Warning an old run never ends a later one. A run refuses none of another member's messages in either way, if that member doesn't know it to have ended, and hasn't got further with its name.
 
 **For a cluster of any size** (proved.stet)
 

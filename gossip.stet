@@ -14,7 +14,7 @@ import ./core/response
 import ./core/signs
 import ./core/summary
 import ./core/traffic
-import ./core/view { End, View }
+import ./core/view { End, Share, View }
 import ./core/wire
 
 pub type Name = view.Name
@@ -81,7 +81,8 @@ NotDown is Shown {
   fn text(self) -> Text { "this node doesn't hold that member as down" }
 }
 
-// Why a message was refused.
+// Why a message was refused. A generation is the highest of this node's name that the peer knows
+// of, held or ended.
 pub type Refusal =
   | malformed
   // All its updates are from publishers whose names are too long for this node's digests.
@@ -274,8 +275,8 @@ pub fn Node.receive(edit self, bytes: [u8]) -> Received fails Refusal {
   // A message is refused just when there's a reason, and for the reason that's given.
   claim (fails :malformed) == (wire.decode(bytes) is none)
   claim if wire.decode(bytes) is some(:updates(ends, shares)) {
-    if any generation: Generation { (old self).is_removed(ends, generation) } {
-      fails :removed(generation) and @is_removed(ends, generation)
+    if (old self).is_removed(ends) {
+      fails :removed(generation) and is_highest(generation, @view.owner, ends, shares)
     } else if not ends.is_empty()
         or shares.is_empty()
         or shares.any(share => wire.budget_for_name(share.publisher) <= @budget) {
@@ -347,6 +348,11 @@ pub fn Node.receive(edit self, bytes: [u8]) -> Received fails Refusal {
     every reply in result.replies {
       not traffic.is_updates(reply) or traffic.advances(reply, @view, peer)
     }
+  }
+
+  // A run is never told of its end without being told of its successor.
+  claim if succeeds and wire.decode(bytes) is some(:opening(peer) | :answer(peer)) {
+    every reply in result.replies { traffic.warns(reply, @view, peer) }
   }
 
   // No fact holds back the news of a restart.
@@ -440,8 +446,8 @@ fn Node.refusal(self, message: wire.Message) -> Refusal? {
       :superseded(entry.position.generation)
     }
     :updates(ends, shares) => {
-      if ends.first_where(end => @view.is_ended_by(end)) is some(end) {
-        return :removed(end.generation)
+      if ends.any(end => @view.is_ended_by(end)) {
+        return :removed(highest_generation(@view.owner, ends, shares))
       }
 
       if not ends.is_empty() { return none }
@@ -449,6 +455,17 @@ fn Node.refusal(self, message: wire.Message) -> Refusal? {
       if needed_budget > @budget { :name_too_long(TooLarge { needed_budget }) } else { none }
     }
   }
+}
+
+fn highest_generation(name: Name, ends: [End], shares: [Share]) -> Generation {
+  proved require any end in ends { end.publisher == name }
+  claim is_highest(result, name, ends, shares)
+
+  latest_end = ends.filter(end => end.publisher == name).max_by(end => end.generation)?.generation
+    else panic("no end has this name")
+  own_shares = shares.filter(share => share.publisher == name)
+  latest_share = own_shares.max_by(share => share.delta.generation) else return latest_end
+  max(latest_end, latest_share.delta.generation)
 }
 
 fn Node.digest(edit self) -> Digest { summary.summarize(@view, @budget, edit @rng) }
@@ -487,9 +504,19 @@ spec fn Node.is_superseded(self, peer: Digest, generation: Generation) -> Bool {
   }
 }
 
-// This node hasn't left, and one of the ends is of its run or a later one, in that generation.
-spec fn Node.is_removed(self, ends: [End], generation: Generation) -> Bool {
-  not @view.has_left
-    and generation >= @view.own().generation
-    and ends.has(End { publisher: @view.owner, generation })
+// This node hasn't left, and one of the ends is of its run or a later one.
+spec fn Node.is_removed(self, ends: [End]) -> Bool {
+  not @view.has_left and any end in ends {
+    end.publisher == @view.owner and end.generation >= @view.own().generation
+  }
+}
+
+// A message of updates gives this generation for the name, and no higher one.
+spec fn is_highest(generation: Generation, name: Name, ends: [End], shares: [Share]) -> Bool {
+  (ends.has(End { publisher: name, generation })
+      or any share in shares { share.is_about(name, generation) })
+    and (every end in ends { end.publisher != name or end.generation <= generation })
+    and every share in shares {
+      share.publisher != name or share.delta.generation <= generation
+    }
 }

@@ -5,7 +5,7 @@ import ./gossip { Generation, Name, Node, Patience, Received, Refusal }
 import ./core/digest { Digest, Entry }
 import ./core/replica { Replica }
 import ./core/traffic {
-  advances, can_relay_message, can_relay_view, follows, is_cut_from, is_owed, tells_only,
+  advances, can_relay_message, can_relay_view, follows, is_cut_from, is_owed, tells_only, warns,
 }
 import ./core/view { End, Share, View, is_among }
 import ./core/wire
@@ -281,11 +281,22 @@ pub fn a_refusal_gives_the_highest_generation(
     is_highest(generation, old node.view.owner, old peer.view)
   }
 
-  var messages: List<List<u8>> = [peer.start_exchange()]
   message: wire.Message = if is_opening { :opening(digest) } else { :answer(digest) }
   received = peer.receive(wire.encode(message)) catch _ { Received { replies: [], changes: [] } }
-  messages.extend(received.replies)
-  _ = node.receive(try messages.get(index)) catch refusal { return refusal }
+  messages = received.replies + [peer.start_exchange()]
+  bytes = try messages.get(index)
+  prove peer.view.has_facts_of(old peer.view)
+  refusal_of(bytes, edit node, peer.view, digest)
+}
+
+fn refusal_of(bytes: [u8], edit node: Node, sender: View, digest: Digest) -> Refusal? {
+  proved require digest.describes(node.view)
+  proved require is_cut_from(bytes, sender) and warns(bytes, sender, digest)
+  claim if result is some(:removed(generation) | :superseded(generation)) {
+    is_highest(generation, old node.view.owner, sender)
+  }
+
+  _ = node.receive(bytes) catch refusal { return refusal }
   none
 }
 

@@ -1,40 +1,57 @@
 // Chooses the news of ended runs that goes in a message. A peer is only told of a run that its
 // digest lists, so the news stops taking room by itself once nobody holds that run.
 import ./digest { Digest, Entry }
-import ./traffic { is_over, is_owed, is_told }
-import ./view { End, View }
+import ./restarts
+import ./traffic { is_over, is_owed, is_told, room_for_ends }
+import ./view { End, Share, View }
 import ./wire
 
+pub data Notices {
+  ends: List<End>,
+  // If the peer's own run has ended, this announces any later one that's held. The peer has to
+  // start above that too, so it goes in the same message as the end.
+  successor: List<Share>,
+  room: Int,  // What they leave of a message.
+}
+
 // An end that doesn't fit waits for the peer's next digest.
-pub fn select(view: View, peer: Digest, budget: Int) -> List<End> {
-  require budget >= wire.empty_updates_size
-  claim wire.empty_updates_size + result.sum(wire.end_size) <= budget
-  claim every end in result { is_owed(end, view, peer) }
+pub fn select(view: View, peer: Digest, budget: Size) -> Notices {
+  proved require every name, _ in view.replicas { wire.budget_for_name(name) <= budget }
+  claim 0 <= result.room == room_for_ends(view, peer, budget) - result.ends.sum(wire.end_size)
+  claim room_for_ends(view, peer, budget) == budget - wire.updates_size(result.successor)
+  claim every end in result.ends { is_owed(end, view, peer) }
+  claim if traffic.successor(view, peer) is some(held) {
+    result.successor == [restarts.announcement(peer.sender.publisher, held)]
+  } else {
+    result.successor.is_empty()
+  }
 
   // None is left out unless there's no room for it.
   claim every end: End {
-    if is_owed(end, view, peer) and not result.has(end) {
-      wire.empty_updates_size + result.sum(wire.end_size) + wire.end_size(end) > budget
-    }
+    if is_owed(end, view, peer) and not result.ends.has(end) { wire.end_size(end) > result.room }
   }
 
   // There's always room for the two nodes' own ends, if the budget can list their names.
   claim every end: End {
-    if is_owed(end, view, peer)
-        and max(wire.budget_for_name(end.publisher), wire.budget_for_name(view.owner)) <= budget {
-      is_told(end, result, view, peer, budget)
+    if is_owed(end, view, peer) and wire.budget_for_name(end.publisher) <= budget {
+      is_told(end, result.ends, view, peer, budget)
     }
   }
 
-  var ends = List<End>(), room = budget - wire.empty_updates_size
+  var ends = List<End>(), successor = List<Share>(), room = budget - wire.empty_updates_size
+  if end_of(view, peer.sender) is some(end) and view.replicas.get(end.publisher) is some(held) {
+    successor.push(restarts.announcement(end.publisher, held))
+    room -= wire.empty_share_size(end.publisher, held.generation, 0, held.pulse.heartbeat)
+  }
+
+  spec start = room
   candidates = owed(view, peer)
   for index, end in candidates {
-    invariant 0 <= room == budget - wire.empty_updates_size - ends.sum(wire.end_size)
+    invariant 0 <= room == start - ends.sum(wire.end_size)
     invariant every done in candidates[..index] { ends.has(done) or wire.end_size(done) > room }
-    invariant room >= budget - wire.empty_updates_size - candidates[..index].sum(wire.end_size)
+    invariant room >= start - candidates[..index].sum(wire.end_size)
     invariant every i in 0..index {
-      ends.has(candidates[i])
-        or candidates[..i + 1].sum(wire.end_size) > budget - wire.empty_updates_size
+      ends.has(candidates[i]) or candidates[..i + 1].sum(wire.end_size) > start
     }
 
     size = wire.end_size(end)
@@ -43,7 +60,7 @@ pub fn select(view: View, peer: Digest, budget: Int) -> List<End> {
     ends.push(end)
   }
 
-  ends
+  Notices { ends, successor, room }
 }
 
 // The ends of the two nodes themselves come first, whatever the digest lists. A node that has left

@@ -2,7 +2,7 @@
 // facts, and a fact may need a whole message. So unless one message holds both, each gets its own.
 import random { Rng }
 import ./digest { Digest }
-import ./notices
+import ./notices { Notices }
 import ./restarts
 import ./selection
 import ./traffic
@@ -14,7 +14,10 @@ pub fn updates_for(peer: Digest, view: View, budget: Size, edit rng: Rng) -> Lis
   proved require every name, _ in view.replicas { wire.budget_for_name(name) <= budget }
   claim result.size <= 2 and every reply in result { traffic.is_updates(reply) }
   claim every reply in result { reply.size <= budget and traffic.is_cut_from(reply, view) }
-  claim every reply in result { traffic.advances(reply, view, peer) }
+  claim every reply in result {
+    traffic.advances(reply, view, peer) and traffic.warns(reply, view, peer)
+  }
+
   claim if view.has_left { result.size > 0 }
   claim if traffic.can_help(budget, view, peer) {
     result.last() is some(reply) and traffic.helps(reply, view, peer)
@@ -32,17 +35,24 @@ pub fn updates_for(peer: Digest, view: View, budget: Size, edit rng: Rng) -> Lis
     }
   }
 
-  ends = notices.select(view, peer, budget)
+  Notices { ends, successor, room } = notices.select(view, peer, budget)
   prove if view.has_left {
     traffic.is_owed(End { publisher: view.owner, generation: view.own().generation }, view, peer)
   }
 
+  prove if traffic.successor(view, peer) is not none {
+    name = peer.sender.publisher
+    traffic.is_owed(End { publisher: name, generation: view.ended[name] }, view, peer)
+      and ends.size > 0
+      and traffic.is_warning(successor[0], view, peer)
+  }
+
   lags = selection.find_lags(view, peer)
   missed = restarts.missed_by(peer, view, lags)
-  var news_room = budget - wire.empty_updates_size - ends.sum(wire.end_size)
+  var news_room = room
   (first, waiting) = fit(missed.restarts, edit news_room)
-  announced = first + fit(missed.returns, edit news_room).0
-  prove every share in announced { restarts.is_due(share, view, peer) }
+  announced = successor + first + fit(missed.returns, edit news_room).0
+  prove every share in announced { successor.has(share) or restarts.is_due(share, view, peer) }
   prove every name, held in view.replicas {
     if traffic.has_missed_restart(peer, name, view) {
       traffic.is_announced(name, held, ends, announced, budget)
@@ -69,20 +79,19 @@ pub fn updates_for(peer: Digest, view: View, budget: Size, edit rng: Rng) -> Lis
 
   if ends.is_empty() and shares.is_empty() { return [] }
 
-  proof traffic.updates_say(ends, shares, view, peer, budget)
-  whole = wire.encode(:updates(ends, shares))
-  if whole.size <= budget and missed.are_among(shares) {
-    prove every name, held in view.replicas {
-      if traffic.has_missed_restart(peer, name, view) {
-        traffic.is_announced(name, held, ends, shares, budget)
-      }
-    } by {
-      prove (missed.restarts + missed.returns).has(restarts.announcement(name, held))
-      prove any share in shares { share.publisher == name }
+  together = successor + shares
+  proof traffic.updates_say(ends, together, view, peer, budget)
+  prove every name, held in view.replicas {
+    if missed.are_among(shares) and traffic.has_missed_restart(peer, name, view) {
+      traffic.is_announced(name, held, ends, together, budget)
     }
-
-    return [whole]
+  } by {
+    prove (missed.restarts + missed.returns).has(restarts.announcement(name, held))
+    prove any share in shares { share.publisher == name }
   }
+
+  whole = wire.encode(:updates(ends, together))
+  if whole.size <= budget and missed.are_among(shares) { return [whole] }
 
   prove shares.size > 0 and ends.size + announced.size > 0 by {
     if (missed.restarts + missed.returns).first() is some(due) {

@@ -40,8 +40,8 @@ pub spec fn advances(bytes: [u8], sender: View, peer: Digest) -> Bool {
       and (every end in ends { is_owed(end, sender, peer) })
       and every share in shares {
         share.is_cut_from(sender)
-          and is_wanted(share.publisher, sender, peer)
-          and share.delta.advances(peer.position(share.publisher))
+          and (is_of_use(share, sender, peer)
+            or (ends.size > 0 and is_warning(share, sender, peer)))
       }
   }
 }
@@ -92,7 +92,43 @@ pub spec fn is_told(end: End, ends: [End], sender: View, peer: Digest, budget: I
   if ends.has(end) { return true }
   end.publisher != sender.owner
     and not is_over(peer.sender, end)
-    and wire.empty_updates_size + ends.sum(wire.end_size) + wire.end_size(end) > budget
+    and ends.sum(wire.end_size) + wire.end_size(end) > room_for_ends(sender, peer, budget)
+}
+
+pub spec fn room_for_ends(sender: View, peer: Digest, budget: Int) -> Int {
+  room = budget - wire.empty_updates_size
+  held = successor(sender, peer) else return room
+  room - wire.empty_share_size(peer.sender.publisher, held.generation, 0, held.pulse.heartbeat)
+}
+
+// The later run that the view holds, if it knows that the run which made the digest has ended.
+pub spec fn successor(view: View, peer: Digest) -> Replica? {
+  name = peer.sender.publisher
+  if view.has_ended(name, peer.sender.position.generation) { view.replicas.get(name) } else { none }
+}
+
+// If the bytes have any end, they also tell the digest's sender of its successor.
+pub spec fn warns(bytes: [u8], sender: View, peer: Digest) -> Bool {
+  any message: wire.Message {
+    wire.spells(bytes, message)
+      and if message is :updates(ends, shares) {
+        is_warned(ends, shares, sender, peer)
+      } else {
+        true
+      }
+  }
+}
+
+spec fn is_warned(ends: [End], shares: [Share], sender: View, peer: Digest) -> Bool {
+  ends.is_empty()
+    or successor(sender, peer) is none
+    or any share in shares { is_warning(share, sender, peer) }
+}
+
+pub spec fn is_warning(share: Share, sender: View, peer: Digest) -> Bool {
+  successor(sender, peer) is some(held)
+    and share.is_about(peer.sender.publisher, held.generation)
+    and share.delta.updates.is_empty()
 }
 
 pub spec fn is_over(entry: Entry, end: End) -> Bool {
@@ -181,9 +217,15 @@ pub proof fn updates_say(
 
   require ends.size + shares.size > 0
   require every end in ends { is_owed(end, sender, peer) }
-  require every share in shares { share.is_cut_from(sender) and is_of_use(share, sender, peer) }
+  require every share in shares {
+    share.is_cut_from(sender)
+      and (is_of_use(share, sender, peer) or (ends.size > 0 and is_warning(share, sender, peer)))
+  }
+
+  require is_warned(ends, shares, sender, peer)
 
   claim is_updates(bytes) and is_cut_from(bytes, sender) and advances(bytes, sender, peer)
+  claim warns(bytes, sender, peer)
   claim if any share in shares { is_of_use(share, sender, peer) } { helps(bytes, sender, peer) }
   claim every end: End {
     if is_told(end, ends, sender, peer, budget) { tells(bytes, end, sender, peer, budget) }
