@@ -110,3 +110,12 @@ test "each refusal gives the latest run that the peer knows of, however full its
   expect given.size >= 6
     and given.all(generation => generation == usual_generation + fates.size - 1)
 }
+
+test "an old run refuses every digest of its successor's, and never the other way round" {
+  var earlier = Node.new("ann", usual_generation), later = Node.new("ann", usual_generation + 1)
+  add_members(edit later, 200)
+  for _ in 0..100 {
+    expect earlier.receive(later.start_exchange()) fails :superseded(1_800_000_000_001)
+    expect later.receive(earlier.start_exchange()) succeeds
+  }
+}
