@@ -497,7 +497,7 @@ spec fn Node.has_published(self, before: Node, key: Str, value: Str?) -> Bool {
 
 // The peer has got further with this node's name than this node has, in that generation.
 spec fn Node.is_superseded(self, peer: Digest, generation: Generation) -> Bool {
-  any entry in peer.entries {
+  any entry in [peer.sender] + peer.entries {
     entry.publisher == @name()
       and entry.position > @view.own().position()
       and entry.position.generation == generation

@@ -119,3 +119,30 @@ test "an old run refuses every digest of its successor's, and never the other wa
     expect later.receive(earlier.start_exchange()) succeeds
   }
 }
+
+type Small = Int where 0 <= it <= 2
+type Run { generation: Small, version: Small }
+
+fn Run.start(self, budget: Budget) -> Node {
+  var node = Node.new("ann", @generation, budget)
+  for key in 0..@version { node.set("{key}", "") }
+  node
+}
+
+test "of two runs with one name, each refuses the other's digest just when that one is further on" (
+  ours: Run,
+  theirs: Run,
+  members: MemberCount,
+  budget: Budget,
+  is_opening: Bool,
+) {
+  var receiver = ours.start(budget), sender = theirs.start(budget), bob = Node.new("bob", 1)
+  add_members(edit sender, members)
+  replies = sender.receive(bob.start_exchange()).replies
+  digest = if is_opening { sender.start_exchange() } else { replies[replies.size - 1] }
+  if (theirs.generation, theirs.version) > (ours.generation, ours.version) {
+    expect receiver.receive(digest) fails :superseded(given) and given == theirs.generation
+  } else {
+    expect receiver.receive(digest) succeeds
+  }
+}
