@@ -147,7 +147,7 @@ Messages:
 - A digest covers every name, or else an unbroken range with at least two known names in it. It lists every known name that it covers.
 - An exchange has at most six messages: two digests, and two messages of updates for each.
 - A refused message changes nothing.
-- A digest is refused as `superseded` just when its list of publishers has this node's name further on than this node is. A partial digest may not list that name.
+- A digest is refused as `superseded` just when its sender, or one of its publishers, has this node's name and is further on than this node is. Another member's partial digest may not list that name.
 - A share whose publisher's name is too long for the node doesn't hold back the other shares. If the message is accepted, that name is in `skipped`.
 
 Facts:

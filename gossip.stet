@@ -6,7 +6,7 @@ pub module
 
 import fnv
 import random { Rng }
-import ./core/digest { Digest }
+import ./core/digest { Digest, Entry }
 import ./core/mirror
 import ./core/pulse
 import ./core/replica { Replica }
@@ -439,10 +439,8 @@ fn Node.can_list(self, name: Name) -> Bool { wire.budget_for_name(name) <= @budg
 fn Node.refusal(self, message: wire.Message) -> Refusal? {
   match message {
     :opening(peer) | :answer(peer) => {
-      entry = try peer.entries.first_where(entry => {
-        entry.publisher == @view.owner and entry.position > @view.own().position()
-      })
-
+      if @is_behind(peer.sender) { return :superseded(peer.sender.position.generation) }
+      entry = try peer.entries.first_where(entry => @is_behind(entry))
       :superseded(entry.position.generation)
     }
     :updates(ends, shares) => {
@@ -455,6 +453,11 @@ fn Node.refusal(self, message: wire.Message) -> Refusal? {
       if needed_budget > @budget { :name_too_long(TooLarge { needed_budget }) } else { none }
     }
   }
+}
+
+// Whether the entry shows a run with this node's name that has got further than this one.
+fn Node.is_behind(self, entry: Entry) -> Bool {
+  entry.publisher == @view.owner and entry.position > @view.own().position()
 }
 
 fn highest_generation(name: Name, ends: [End], shares: [Share]) -> Generation {

@@ -208,7 +208,7 @@ pub fn a_reply_makes_progress(
   proof nobody_is_ahead_of_a_publisher(cluster, peer_name, reader_name)
   proof nobody_is_ahead_of_a_publisher(cluster, reader_name, peer_name)
   proof a_digest_gives_each_position(digest, before)
-  prove every entry in digest.entries {
+  prove every entry in [digest.sender] + digest.entries {
     entry.publisher != peer_name or entry.position <= source.own().position()
   }
 

@@ -19,7 +19,7 @@ pub spec fn is_cut_from(bytes: [u8], sender: View) -> Bool {
 pub spec fn follows(bytes: [u8], name: Name, source: Replica) -> Bool {
   any message: wire.Message {
     wire.spells(bytes, message) and match message {
-      :opening(digest) | :answer(digest) => every entry in digest.entries {
+      :opening(digest) | :answer(digest) => every entry in [digest.sender] + digest.entries {
         entry.publisher != name or entry.position <= source.position()
       }
       :updates(_, shares) => all_follow(shares, name, source)
