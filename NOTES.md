@@ -36,6 +36,7 @@ None.
 - A member that comes back after a node has dropped it counts as a restart for rule 14 if the sender knows that an earlier run ended. Otherwise the sender can't tell it from a newcomer, and it waits its turn.
 - A node that's sent the end of a run that it never held remembers it, and passes it on.
 - A node that has left still holds its own facts, can delete them, lists itself as up, and judges and relays the others. It sends none of its own facts, and is never told that it was removed.
+- A node that leaves has to go on exchanging, and for more than a few rounds when many leave at once.
 - A departed node that's still running may be named in its own exchanges. Once the news has spread, no others name it.
 - A removed node is told by the refusal `removed`, and takes nothing from that message. It still takes any facts that follow in a message of their own.
 - A change of patience itself reports each member that it makes down or up, in order of name. So raising it brings a down member back up with no sign of life, if its silence is shorter than the new patience, and that member can't be removed until it's down again.

@@ -85,7 +85,7 @@ In a real program, a round is a second or so, and should be the same for every n
 | `get(publisher, key)`, `facts(publisher)`, `publishers()` | Read the node's view, which includes its own facts. |
 | `position(publisher)` | Returns the generation and version that the node has reached. |
 | `up_members()` | Lists who is up, the node itself included, in order of name. |
-| `leave()` | Ends the node's own run. Go on exchanging for a few rounds, since the news only gets out in its replies. |
+| `leave()` | Ends the node's own run. Go on exchanging, since the news only gets out in its replies. Leaving and removing says for how long. |
 | `remove(member)` | Ends the run of a member that the node holds as down, and returns the changes. It fails with `NotDown` for any other name. |
 
 `receive` fails with `malformed`, with `name_too_long` if the message has nothing but publishers whose names are too long for this node's budget, or with `superseded(generation)` if the peer's digest shows a run with this node's name that has got further than this one. That can mean that the clock went back, so start a new node with a higher generation. It fails with `removed(generation)` if the peer knows that this node was removed. The node keeps its facts, but has to start again above that generation to be heard.
@@ -120,7 +120,18 @@ report(node, changes)
 
 Under the table's conditions, that reported nobody down in five runs in which 30 nodes grew to 200 and shrank back. Lowering it at once reported somebody down in all five.
 
+## Leaving and removing
 When a member leaves or is removed, each node that holds that run or an earlier one reports `left` and a `deleted` for each fact, and drops the member. A later run is untouched, and is reported as `joined` where the member had gone. A peer is told when its digest lists the ended run, so once nobody holds it, it takes no room in any message between the others.
+
+**After `leave`, keep exchanging.** A few rounds are too few when many leave at once, since they mostly tell each other.
+
+| Nodes | Rounds until all who stayed knew | Go on for |
+|-|-|-|
+| 30 | 7 | 15 |
+| 100 | 17 | 35 |
+| 200 | 34 | 70 |
+
+Each is the worst of 20 runs of bench/leaving.stet, under the conditions of the table above: seeds 1 to 5, with one node leaving, half of them, about 85% and all but one. When 170 of 200 left, it took 18 to 20 rounds.
 
 There are two limits:
 - **Silence can't tell a dead member from a cut network.** Each node judges for itself, and each side of a cut holds the other as down. If they remove each other, nodes on both sides are told `removed` when it heals.

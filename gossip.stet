@@ -208,7 +208,7 @@ pub fn Node.set_patience(edit self, patience: Patience) -> List<Change> {
   @view.set_patience(patience)
 }
 
-// Ends this node's run. Keep exchanging for a few rounds, so that the news gets out.
+// Ends this node's run. Keep exchanging so that the news gets out. The README says for how long.
 pub fn Node.leave(edit self) {
   claim @view.has_left
   claim identical(@view.replicas, old @view.replicas) and identical(@view.ended, old @view.ended)
