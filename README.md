@@ -71,7 +71,7 @@ fn report(node: Node, changes: [Change]) {
 }
 ```
 
-In a real program, a round is a second or so, and should be the same for every node. Pass each message that arrives to `receive`, and send its replies back. Pick peers from the down members too, or a cut network will never heal. demo/main.stet also shows relaying, deleting and restarting.
+In a real program, a round is a second or so, and should be the same for every node. Pass each message that arrives to `receive`, and send its replies back. Pick each round's peer at random, and from the down members too, or a cut network will never heal. demo/main.stet also shows relaying, deleting and restarting.
 
 | Call | What it does |
 |-|-|
@@ -105,7 +105,11 @@ Heartbeats travel in digests, so the more names there are, the longer each waits
 | 100 | 33 | 60, the default |
 | 200 | 64 | 120 |
 
-Each is the worst of five runs of bench/patience.stet (2,000 rounds, seeds 1 to 5), with the default budget, 21-byte names, five facts each, a time for the generation, one exchange a round from each node, and one message in ten lost. Longer runs meet longer silences, so the last column about doubles it. Longer names, a smaller budget or more loss need more.
+Each is the worst of five runs of bench/patience.stet (2,000 rounds, seeds 1 to 5), with the default budget, 21-byte names, five facts each, a time for the generation, one exchange a round from each node to a random peer, and one message in ten lost. Longer runs meet longer silences, so the last column about doubles it. Longer names, a smaller budget or more loss need more.
+
+**This advice needs peers to be picked at random.** In a fixed pattern such as a ring, heartbeats travel far more slowly, and live members are reported down.
+
+A patience below 1 is the caller's mistake, and panics. If you compute it, give it a floor, as below. If you read it from outside, check it with `Patience.of`.
 
 To keep the patience in step with a cluster that grows or shrinks, do this each round, before the tick:
 
@@ -133,6 +137,8 @@ When a member leaves or is removed, each node that holds that run or an earlier 
 
 Each is the worst of 20 runs of bench/leaving.stet, under the conditions of the table above: seeds 1 to 5, with one node leaving, half of them, about 85% and all but one. When 170 of 200 left, it took 18 to 20 rounds.
 
+**A removal is believed, whoever made it.** One node that's cut off holds all the rest as down. If it removes them, it ends all their runs when the cut heals. So it's only safe to remove a member when something other than its silence says that it has stopped, such as your orchestrator or an operator. If silence is all that you have, only let a node remove while it holds as up more than half of the cluster's intended size. That spares the larger side of a cut, but still ends the runs on the smaller one.
+
 There are two limits:
 - **Silence can't tell a dead member from a cut network.** Each node judges for itself, and each side of a cut holds the other as down. If they remove each other, nodes on both sides are told `removed` when it heals.
 - **A node that hasn't heard of an end can still learn that run from a stale peer.** It reports `joined`, and then `left` once a peer that knows sees it in a digest. A node that restarts has forgotten every end.
@@ -144,7 +150,9 @@ There are two limits:
 - **Restarts.** A higher generation drops all of a publisher's earlier facts. Never use one twice, since that can't always be detected. Using two copies of one `Node` does just that, so pass it with `edit`, and use only the stored one once it's in a list or a record.
 - **Budgets.** Give every node the same one. A node can't relay a fact that's too large for its own, or that publisher's later updates. Nor can it learn of a publisher whose name is too long for it. `receive` lists those in `skipped`, and takes the rest of the message. Peers keep sending them, which leaves less room for the rest.
 - **Memory.** A deleted key is remembered until its run ends. A departed member's name and generation are remembered for good.
-- **Trust.** Peers are believed. On an open network, authenticate each message before `receive` sees it.
+- **Old deletions delay a newcomer.** It's sent them before their publisher's later facts. When 30 nodes had each deleted 1,000 keys, that took over 200 rounds. So reuse a small set of keys. A restart clears a publisher's deletions.
+- **Rewriting too fast.** While a publisher rewrites its facts faster than they can be sent, some of its keys may not arrive. Keep what the whole cluster changes in a round well under one message, by writing less often or raising the budget. The missing keys arrive once the writing pauses.
+- **Trust.** Peers are believed, and messages have no checksum or cluster name. A damaged one can leave a wrong fact for good, and one from another cluster joins the two. So **even on a closed network,** send each with a checksum and your cluster's name, and drop any that doesn't match before `receive` sees it. Leave room for those when you choose the budget. On an open network, authenticate each message, with a different key for each cluster.
 - **Speed.** In bench/main.stet, 100 nodes with five facts each agree from nothing in 8 rounds. 1,000 nodes take 119 rounds, at about 0.2 ms an exchange. An update takes time in proportion to its publisher's keys, so two nodes with 10,000 each agree in 0.4 s, and with 50,000 in 11 s.
 
 ## What's proved
@@ -179,7 +187,7 @@ Leaving and removal:
 - `remove` succeeds just for a member that's down, and ends just the run that's held and its earlier ones. A refused removal changes nothing, and nor does leaving again.
 - A node learns of every other member's end in a message that it accepts.
 - A message is refused as `removed` just when it has the end of the node's own run or a later one, and the node hasn't left.
-- The reply to a digest tells of the node's own leaving, and of the peer's removal if the node knows of it. As far as there's room, it also tells of each known end of a run that the digest lists, and it tells of no others. An end may be left out if its name is too long for the node.
+- The first reply to a digest tells of the node's own leaving, and of the peer's removal if the node knows of it. As far as there's room, it also tells of each known end of a run that the digest lists, and it tells of no others. An end may be left out if its name is too long for the node.
 
 Reported changes:
 - Replaying the changes from `receive`, `tick`, `set_patience` or `remove` on the old view gives exactly the new one, including who is up. Each `joined`, `set`, `deleted`, `down`, `up` and `left` is news.
@@ -208,11 +216,13 @@ These hold after any series of starts, restarts, sets, deletes, ticks, changes o
 - A covered publisher's next update is only left out if it doesn't fit in the room that's left, or is the sender's own after it has left.
 - From the second share on, those furthest behind come first, and no share takes room that a publisher who's further behind could have used.
 
-The last two are proved of the function that chooses. That `Node` gives it all the room, and sends just what it chose, is only tested.
+The last two are proved of the function that chooses. That `Node` gives it all the room, apart from any restarts that overflow the message of news, and sends just what it chose, is only tested.
 
 ## What's only tested
 - Every node learns every fact in the end, apart from those of ended runs. But while a publisher rewrites its facts faster than they can be sent, some of its keys may never arrive. The proof shows that a reply makes progress, but the rest depends on chance: that partial digests come to cover every name, and that a quiet publisher isn't starved. tests/cluster.tests checks that a cluster agrees once its bad network heals, and tests/budgets.tests that nodes with different budgets learn all that can reach them.
 - That heartbeats and news of ends reach everyone, and how soon. tests/cluster.tests checks who is held and who is up against a slow model, and tests/scale.tests runs 100 nodes with no false alarm, and 30 after 1,000 others have come and gone. It also runs the advice on patience, from 30 nodes to 200 and back.
+- That a fact of any accepted size gets all the way through nodes that have left, and past constant news of others (tests/large_facts.tests).
+- How soon a restart reaches everyone in a busy cluster (tests/scale.tests), and that restarts which overflow the first reply go ahead of the facts in the second (tests/restarts.tests).
 - The first share usually goes to the publisher that's furthest behind, ties go by chance, and each run of each node has its own random stream.
 - That a partial digest starts at a random name.
 - That a change of patience leaves a node's messages the same, byte for byte.
