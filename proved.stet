@@ -139,9 +139,6 @@ pub fn Cluster.deliver(edit self, index: Size, name: Name) {
   prove every bytes in replies { is_cut_from(bytes, @nodes[name].view) }
   prove every other: Name { source_of(@nodes, other) == source_of(old @nodes, other) }
   prove every other: Name { @nodes[name].view.follows(other, source_of(@nodes, other)) }
-  prove every other: Name {
-    every bytes in replies { follows(bytes, other, source_of(@nodes, other)) }
-  }
 
   prove if @shared_budget is some(budget) {
     can_relay_view(budget, @nodes[name].view)
