@@ -26,6 +26,9 @@ pub fn select(view: View, peer: Digest, budget: Size) -> Notices {
     result.successor.is_empty()
   }
 
+  claim if view.has_left or traffic.successor(view, peer) is not none { result.ends.size > 0 }
+  claim every share in result.successor { traffic.is_warning(share, view, peer) }
+
   // None is left out unless there's no room for it.
   claim every end: End {
     if is_owed(end, view, peer) and not result.ends.has(end) { wire.end_size(end) > result.room }
@@ -58,6 +61,10 @@ pub fn select(view: View, peer: Digest, budget: Size) -> Notices {
     if size > room { continue }
     room -= size
     ends.push(end)
+  }
+
+  prove if view.has_left {
+    is_owed(End { publisher: view.owner, generation: view.own().generation }, view, peer)
   }
 
   Notices { ends, successor, room }

@@ -36,17 +36,6 @@ pub fn updates_for(peer: Digest, view: View, budget: Size, edit rng: Rng) -> Lis
   }
 
   Notices { ends, successor, room } = notices.select(view, peer, budget)
-  prove if view.has_left {
-    traffic.is_owed(End { publisher: view.owner, generation: view.own().generation }, view, peer)
-  }
-
-  prove if traffic.successor(view, peer) is not none {
-    name = peer.sender.publisher
-    traffic.is_owed(End { publisher: name, generation: view.ended[name] }, view, peer)
-      and ends.size > 0
-      and traffic.is_warning(successor[0], view, peer)
-  }
-
   lags = selection.find_lags(view, peer)
   missed = restarts.missed_by(peer, view, lags)
   var news_room = room
@@ -81,31 +70,11 @@ pub fn updates_for(peer: Digest, view: View, budget: Size, edit rng: Rng) -> Lis
 
   together = successor + shares
   proof traffic.updates_say(ends, together, view, peer, budget)
-  prove every name, held in view.replicas {
-    if missed.are_among(shares) and traffic.has_missed_restart(peer, name, view) {
-      traffic.is_announced(name, held, ends, together, budget)
-    }
-  } by {
-    prove (missed.restarts + missed.returns).has(restarts.announcement(name, held))
-    prove any share in shares { share.publisher == name }
-  }
-
+  proof restarts.shares_stand_in_for_announcements(missed, shares, together, peer, view)
   whole = wire.encode(:updates(ends, together))
   if whole.size <= budget and missed.are_among(shares) { return [whole] }
 
-  prove shares.size > 0 and ends.size + announced.size > 0 by {
-    if (missed.restarts + missed.returns).first() is some(due) {
-      prove restarts.is_due(due, view, peer)
-      prove traffic.is_announced(
-        due.publisher,
-        view.replicas[due.publisher],
-        ends,
-        announced,
-        budget,
-      )
-    }
-  }
-
+  prove shares.size > 0 and ends.size + announced.size > 0
   proof traffic.updates_say(ends, announced, view, peer, budget)
   proof traffic.updates_say([], shares, view, peer, budget)
   [wire.encode(:updates(ends, announced)), wire.encode(:updates([], shares))]

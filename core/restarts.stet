@@ -13,13 +13,7 @@ pub data Missed {
 
 pub fn missed_by(peer: Digest, view: View, lags: [Lag]) -> Missed {
   proved require are_lags(lags, view, peer)
-  claim every share in result.restarts { is_due(share, view, peer) }
-  claim every share in result.returns { is_due(share, view, peer) }
-  claim every name, held in view.replicas {
-    if has_missed_restart(peer, name, view) {
-      result.restarts.has(announcement(name, held)) or result.returns.has(announcement(name, held))
-    }
-  }
+  claim result.is_between(peer, view)
 
   var restarts = List<Share>(), returns = List<Share>()
   for index, lag in lags {
@@ -43,11 +37,7 @@ pub fn missed_by(peer: Digest, view: View, lags: [Lag]) -> Missed {
 
 // Whether these shares make every announcement needless.
 pub fn Missed.are_among(self, shares: [Share]) -> Bool {
-  claim if result {
-    every due in @restarts + @returns {
-      any share in shares { share.publisher == due.publisher }
-    }
-  }
+  claim result == are_all_named(self, shares)
 
   if @restarts.is_empty() and @returns.is_empty() { return true }
   sent = Set.of(shares.map(share => share.publisher))
@@ -59,8 +49,47 @@ pub fn announcement(publisher: Name, held: Replica) -> Share {
   Share { publisher, delta, heartbeat: held.pulse.heartbeat }
 }
 
+// The claims are written in these terms.
+
+// It has an announcement for just the restarts that the peer has missed.
+pub spec fn Missed.is_between(self, peer: Digest, view: View) -> Bool {
+  (every share in @restarts { is_due(share, view, peer) })
+    and (every share in @returns { is_due(share, view, peer) })
+    and every name, held in view.replicas {
+      if has_missed_restart(peer, name, view) {
+        @restarts.has(announcement(name, held)) or @returns.has(announcement(name, held))
+      }
+    }
+}
+
+spec fn are_all_named(missed: Missed, shares: [Share]) -> Bool {
+  every due in missed.restarts + missed.returns {
+    any share in shares { share.publisher == due.publisher }
+  }
+}
+
 pub spec fn is_due(share: Share, view: View, peer: Digest) -> Bool {
   has_missed_restart(peer, share.publisher, view)
     and view.replicas.get(share.publisher) is some(held)
     and share == announcement(share.publisher, held)
+}
+
+pub proof fn shares_stand_in_for_announcements(
+  missed: Missed,
+  shares: [Share],
+  sent: [Share],
+  peer: Digest,
+  view: View,
+) {
+  require missed.is_between(peer, view)
+  require every share in shares { share.is_cut_from(view) and sent.has(share) }
+  claim if are_all_named(missed, shares) {
+    every name, held in view.replicas {
+      if has_missed_restart(peer, name, view) {
+        any share in sent { share.is_about(name, held.generation) }
+      }
+    }
+  } else {
+    any name, _ in view.replicas { has_missed_restart(peer, name, view) }
+  }
 }
