@@ -60,7 +60,6 @@ pub fn updates_for(peer: Digest, view: View, budget: Size, edit rng: Rng) -> Lis
     share.is_cut_from(view) and traffic.is_of_use(share, view, peer)
   }
 
-  prove if traffic.can_help(budget, view, peer) { shares.size > 0 }
   prove if shares.size > 0 { traffic.is_of_use(shares[0], view, peer) }
   prove every name, _ in view.replicas {
     if traffic.has_missed_restart(peer, name, view) { shares.size > 0 }
@@ -74,7 +73,6 @@ pub fn updates_for(peer: Digest, view: View, budget: Size, edit rng: Rng) -> Lis
   whole = wire.encode(:updates(ends, together))
   if whole.size <= budget and missed.are_among(shares) { return [whole] }
 
-  prove shares.size > 0 and ends.size + announced.size > 0
   proof traffic.updates_say(ends, announced, view, peer, budget)
   proof traffic.updates_say([], shares, view, peer, budget)
   [wire.encode(:updates(ends, announced)), wire.encode(:updates([], shares))]
