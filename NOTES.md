@@ -1,7 +1,7 @@
 # Notes
 
 ## Open questions about the spec
-None.
+- Should a newcomer's joining go ahead of busy publishers too? Today only a restart does (rule 14). That would also cover a member that comes back after a node has dropped it, where the sender never heard of the end.
 
 ## Rules that must always hold
 1. **No gaps.** In a run that hasn't ended, a node's digest never claims a version while it lacks an earlier update that's still current.

@@ -85,7 +85,7 @@ In a real program, a round is a second or so, and should be the same for every n
 | `get(publisher, key)`, `facts(publisher)`, `publishers()` | Read the node's view, which includes its own facts. |
 | `position(publisher)` | Returns the generation and version that the node has reached. |
 | `up_members()` | Lists who is up, the node itself included, in order of name. |
-| `leave()` | Ends the node's own run. Go on exchanging, since the news only gets out in its replies. Leaving and removing says for how long. |
+| `leave()` | Ends the node's own run. Go on exchanging, since the news only gets out in its replies. See Leaving and removing for how long. |
 | `remove(member)` | Ends the run of a member that the node holds as down, and returns the changes. It fails with `NotDown` for any other name. |
 
 `receive` fails with `malformed`, with `name_too_long` if the message has nothing but publishers whose names are too long for this node's budget, or with `superseded(generation)` if the peer's digest shows a run with this node's name that has got further than this one. That can mean that the clock went back, so start a new node with a higher generation. It fails with `removed(generation)` if the peer knows that this node was removed. The node keeps its facts, but has to start again above that generation to be heard.

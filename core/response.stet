@@ -51,7 +51,8 @@ pub fn updates_for(peer: Digest, view: View, budget: Size, edit rng: Rng) -> Lis
       == wire.empty_share_size(name, held.generation, 0, held.pulse.heartbeat)
   }
 
-  // Returns take no room from facts, since a peer that can't list a name misses it for good.
+  // Restarts that didn't fit go ahead of the facts. Members that returned don't, since a peer that
+  // can't list their names would keep missing them, and never be sent a fact.
   var facts_room = budget - wire.empty_updates_size
   (overflow, _) = fit(waiting, edit facts_room)
   shares =
