@@ -1,7 +1,7 @@
 # Notes
 
 ## Open questions about the spec
-- Should a newcomer's joining go ahead of busy publishers too? Today only a restart does (rule 14). That would also cover a member that comes back after a node has dropped it, where the sender never heard of the end.
+None.
 
 ## Rules that must always hold
 1. **No gaps.** In a run that hasn't ended, a node's digest never claims a version while it lacks an earlier update that's still current.
@@ -33,6 +33,7 @@
 - A restart is reported as `restarted` and then a `deleted` for each old fact, even one that the new run sets again.
 - A publisher is reported as `joined` or `restarted` even if it has no facts, or none that fit in that message.
 - A peer that knows of both a run's end and a later run sends the end first, so that's reported as `left` and then `joined`. A node that meets the later run first reports `restarted`, and no `left`.
+- A newcomer's joining waits its turn behind busy publishers.
 - A member that comes back after a node has dropped it counts as a restart for rule 14 if the sender knows that an earlier run ended. Otherwise the sender can't tell it from a newcomer, and it waits its turn.
 - A node that's sent the end of a run that it never held remembers it, and passes it on.
 - A node that has left still holds its own facts, can delete them, lists itself as up, and judges and relays the others. It sends none of its own facts, and is never told that it was removed.
