@@ -13,11 +13,11 @@ fn with_cat_removed() -> Network {
   var net = agreed_on_cat()
   net.nodes["cat"].set("rack", "7")
   net.talk("cat", "bob")
-  net.clear_news()
+  net.clear_reports()
   net.tick("ann", times: 3)
-  expect net.news("ann") == "bob down; cat down"
+  expect net.take_reports("ann") == "bob down; cat down"
   net.remove("ann", "cat")
-  expect net.news("ann") == `cat left; cat deleted("zone")`
+  expect net.take_reports("ann") == `cat left; cat deleted("zone")`
   net
 }
 
@@ -27,19 +27,19 @@ test "only a member that's down can be removed" {
   expect net.remove("ann", each("cat", "ann", "zed", "")) fails NotDown {}
   expect net.nodes["ann"].start_exchange() == untouched.start_exchange()
   net.talk("ann", "bob")
-  expect net.news("ann") == "" and net.news("bob") == ""
+  expect net.take_reports("ann") == "" and net.take_reports("bob") == ""
 }
 
 test "a stale peer is told of a removal, and doesn't bring the member back" {
   var net = with_cat_removed()
   expect net.remove("ann", "cat") fails NotDown {}
   net.talk("ann", "bob")
-  expect net.news("ann") == ""
-  expect net.news("bob") == `cat left; cat deleted("zone"); cat deleted("rack")`
+  expect net.take_reports("ann") == ""
+  expect net.take_reports("bob") == `cat left; cat deleted("zone"); cat deleted("rack")`
 
   name: Name = each("ann", "bob")
   net.replay(name)
-  expect net.news(name) == ""
+  expect net.take_reports(name) == ""
   node = net.nodes[name]
   expect node.publishers() == ["ann", "bob"] and not node.up_members().has("cat")
   expect node.facts("cat") is none and node.position("cat") is none
@@ -57,30 +57,25 @@ fn with_three_runs() -> Network {
 
   net.tick("bob", times: 3)
   net.remove("bob", "cat")
-  net.clear_news()
+  net.clear_reports()
   net
-}
-
-fn news_of_cat(edit net: Network, reader: Name) -> Text {
-  net.reports[reader].retain(line => line.starts_with("cat "))
-  net.news(reader)
 }
 
 test "an end takes the earlier runs with it, and leaves a later one alone" {
   var net = with_three_runs()
   net.talk("bob", "ann")
-  expect news_of_cat(edit net, "ann") == `cat left; cat deleted("run 1")`
+  expect net.take_reports_of("ann", publisher: "cat") == `cat left; cat deleted("run 1")`
   net.talk("bob", "dan")
   net.replay("dan")
-  expect news_of_cat(edit net, "dan") == ""
-  expect news_of_cat(edit net, "bob") == `cat joined; cat set("run 3", "")`
+  expect net.take_reports_of("dan", publisher: "cat") == ""
+  expect net.take_reports_of("bob", publisher: "cat") == `cat joined; cat set("run 3", "")`
 }
 
 test "an end is still passed on by a node that holds a later run" {
   var net = with_three_runs()
   net.talk("bob", "dan")
   net.talk("bob", "ann")
-  expect news_of_cat(edit net, "ann")
+  expect net.take_reports_of("ann", publisher: "cat")
     == `cat left; cat deleted("run 1"); cat joined; cat set("run 3", "")`
 }
 
@@ -111,38 +106,35 @@ test "a name that's too long doesn't hold back news of an end" {
   net.tick("ann", times: 3)
   net.remove("ann", "cat")
   net.exchange("ann", "dan")
-  expect net.news("dan") == `cat left; cat deleted("zone")`
-}
-
-fn told_removed(generation: Int) -> Text {
-  "refused: this node was removed, and needs a generation above {generation}"
+  expect net.take_reports("dan") == `cat left; cat deleted("zone")`
 }
 
 test "a removed node that's still running is told so, and can start again" {
   var net = with_cat_removed()
   net.talk("ann", "bob")
-  net.clear_news()
+  net.clear_reports()
   net.talk("cat", "bob")
-  expect net.reports["cat"] == List.filled(3, told_removed(1)) and net.news("bob") == ""
+  expect net.take_refusals("cat") == [:removed(1), :removed(1), :removed(1)]
+  expect net.take_reports("cat") == "" and net.take_reports("bob") == ""
   expect net.nodes["cat"].facts("cat") == Map.of_pairs([("zone", "west"), ("rack", "7")])
 
   net.start("cat", generation: 2)
   net.nodes["cat"].set("zone", "north")
   net.talk("cat", "bob")
-  expect net.news("bob") == `cat joined; cat set("zone", "north")`
+  expect net.take_reports("bob") == `cat joined; cat set("zone", "north")`
   expect net.nodes["bob"].up_members().has("cat")
 
   // What was sent to the old run doesn't concern the new one.
-  net.clear_news()
+  net.clear_reports()
   net.replay("cat")
-  expect net.news("cat") == ""
+  expect net.take_reports("cat") == ""
 }
 
 test "an earlier run is told to exceed the one that was removed" {
   var net = with_three_runs()
   net.start("cat", generation: 1)
   net.exchange("bob", "cat")
-  expect net.news("cat") == told_removed(2)
+  expect net.take_refusals("cat") == [:removed(2)] and net.take_reports("cat") == ""
 }
 
 test "a removed node is told in every exchange, however few names fit in its digests" {
@@ -150,10 +142,10 @@ test "a removed node is told in every exchange, however few names fit in its dig
   net.agree()
   net.tick("node 0", times: 3)
   for index in 1..30 { net.remove("node 0", "node {index}") }
-  net.clear_news()
+  net.clear_reports()
   for _ in 0..20 {
     net.exchange("node 1", "node 0")
-    expect net.news("node 1") == told_removed(1)
+    expect net.take_refusals("node 1") == [:removed(1)] and net.take_reports("node 1") == ""
   }
 }
 
@@ -163,17 +155,18 @@ test "news of leaving spreads through a relay, and a newcomer hears nothing of i
   expect net.nodes["cat"].set("rack", "7") fails HasLeft {}
   net.talk("cat", "bob")
   net.talk("bob", "ann")
-  expect net.news("cat") == "" and net.nodes["cat"].facts("cat") == Map.of_pairs([("zone", "west")])
+  expect net.take_reports("cat") == ""
+    and net.nodes["cat"].facts("cat") == Map.of_pairs([("zone", "west")])
 
   name: Name = each("ann", "bob")
-  expect net.news(name) == `cat left; cat deleted("zone")`
+  expect net.take_reports(name) == `cat left; cat deleted("zone")`
   net.replay(name)
-  expect net.news(name) == "" and net.nodes[name].publishers() == ["ann", "bob"]
+  expect net.take_reports(name) == "" and net.nodes[name].publishers() == ["ann", "bob"]
 
   net.sent.clear()
   net.start("dan")
   net.talk("dan", "ann")
-  expect news_of_cat(edit net, "dan") == ""
+  expect net.take_reports_of("dan", publisher: "cat") == ""
   expect not net.sent.any(message => message.contains("cat"))
 }
 
@@ -186,8 +179,8 @@ test "a node that never held a member passes on the news that it left" {
   expect not net.sent.any(message => message.contains("west"))
 
   net.talk("dan", "ann")
-  expect news_of_cat(edit net, "dan") == ""
-  expect news_of_cat(edit net, "ann") == `cat left; cat deleted("zone")`
+  expect net.take_reports_of("dan", publisher: "cat") == ""
+  expect net.take_reports_of("ann", publisher: "cat") == `cat left; cat deleted("zone")`
 }
 
 test "one exchange tells a peer of leaving, however few names fit in its digests" {
@@ -197,6 +190,6 @@ test "one exchange tells a peer of leaving, however few names fit in its digests
   net.nodes["node 0"].leave()
   for index, peer in names[1..] {
     if index % 2 == 0 { net.exchange("node 0", peer) } else { net.exchange(peer, "node 0") }
-    expect net.news(peer) == "node 0 left"
+    expect net.take_reports(peer) == "node 0 left"
   }
 }

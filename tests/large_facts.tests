@@ -7,7 +7,7 @@ fn either_way(first: Name, second: Name) -> List<(Name, Name)> {
 }
 
 test "a node that has left relays a large fact" {
-  var net = Network.usual(["ann", "cat", ip])
+  var net = Network.of(["ann", "cat", ip], usual_generation)
   has_met = each(false, true)
   if has_met { net.talk("cat", ip) }
 
@@ -25,7 +25,7 @@ test "a node that has left relays a large fact" {
 }
 
 test "a node that has left is sent a large fact" {
-  var net = Network.usual(["ann", ip])
+  var net = Network.of(["ann", ip], usual_generation)
   net.talk("ann", ip)
   net.nodes[ip].leave()
   net.talk("ann", ip)
@@ -34,20 +34,26 @@ test "a node that has left is sent a large fact" {
   net.nodes["ann"].set("k", value)
   (opener, peer) = each(either_way("ann", ip))
   net.talk(opener, peer, exchanges: 100)
-  expect net.nodes[ip].get("ann", "k") == value and not net.news(ip).contains("refused")
+  expect net.nodes[ip].get("ann", "k") == value and net.take_refusals(ip).is_empty()
 }
 
 test "a large fact doesn't keep a node from being told that it was removed" {
-  var net = Network.usual(["ann", ip])
+  var net = Network.of(["ann", ip], usual_generation)
   net.agree()
-  net.tick("ann", times: 60)
+  net.tick("ann", times: 3)
   net.remove("ann", ip)
   net.nodes["ann"].set("k", "v".repeat(each(1140, 1151)))
 
   (opener, peer) = each(either_way("ann", ip))
+  net.sent.clear()
   net.exchange(opener, peer)
-  expect net.reports[ip][0]
-    == "refused: this node was removed, and needs a generation above {usual_generation}"
+  expect net.take_refusals(ip) == [:removed(usual_generation)]
+
+  // It was told before it was sent the fact.
+  fact_at = net.sent.find_where(message => message.contains("vvv")) else panic("no fact was sent")
+  net.sent.truncate(fact_at)
+  net.replay(ip)
+  expect net.take_refusals(ip) == [:removed(usual_generation)]
 }
 
 type Budget = Int where 204 <= it <= 1200  // The least is what ip's name needs.
@@ -64,7 +70,7 @@ test "any fact that's accepted is relayed, whoever has left and whatever other n
   churn: Churn,
 ) {
   (relay, reader) = (Name("r".repeat(ip.size)), Name("s".repeat(ip.size)))
-  var net = Network.usual(["ann", relay, reader], budget)
+  var net = Network.of(["ann", relay, reader], usual_generation, budget)
   value = "v".repeat(budget - 49 - spare)
   net.nodes["ann"].set("k", value)
   net.talk("ann", relay, exchanges: 20)

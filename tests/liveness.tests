@@ -6,19 +6,19 @@ test "a silent member goes down once and keeps its facts, and a heartbeat brings
   var net = Network.of(["ann", "bob"])
   net.nodes["bob"].set("zone", "east")
   net.talk("bob", "ann")
-  net.clear_news()
+  net.clear_reports()
   for expected in ["", "", "bob down", ""] {
     net.tick("ann")
-    expect net.news("ann") == expected
+    expect net.take_reports("ann") == expected
   }
 
   expect net.nodes["ann"].up_members() == ["ann"] and net.nodes["ann"].get("bob", "zone") == "east"
   net.talk("bob", "ann")
-  expect net.news("ann") == "" and net.news("bob") == ""
+  expect net.take_reports("ann") == "" and net.take_reports("bob") == ""
 
   net.tick("bob")
   net.talk("bob", "ann")
-  expect net.news("ann") == "bob up" and net.nodes["ann"].up_members() == ["ann", "bob"]
+  expect net.take_reports("ann") == "bob up" and net.nodes["ann"].up_members() == ["ann", "bob"]
   expect net.nodes["ann"].position("bob") == Position { generation: 1, version: 1 }
 }
 
@@ -28,7 +28,7 @@ test "heartbeats spread through a relay, and old ones count for nothing" {
   net.talk("cat", "bob")
   net.talk("ann", "bob")
   expect net.nodes.all((_, node) => node.up_members() == ["ann", "bob", "cat"])
-  net.clear_news()
+  net.clear_reports()
   for round in 1..=23 {
     net.tick("ann")
     net.tick("bob")
@@ -39,12 +39,14 @@ test "heartbeats spread through a relay, and old ones count for nothing" {
 
     net.talk("bob", "ann")
     expected = if round == 23 { "cat down" } else { "" }
-    expect net.news("ann") == expected and net.news("bob") == expected and net.news("cat") == ""
+    expect net.take_reports("ann") == expected
+      and net.take_reports("bob") == expected
+      and net.take_reports("cat") == ""
   }
 
   for name in net.nodes.keys() {
     net.replay(name)
-    expect net.news(name) == ""
+    expect net.take_reports(name) == ""
   }
 }
 
@@ -52,7 +54,7 @@ test "members go down in order of name, and a node never does to itself" {
   var net = Network.of(["dan", "cat", "bob", "ann"])
   net.agree()
   net.tick("cat", times: 9)
-  expect net.news("cat") == "ann down; bob down; dan down"
+  expect net.take_reports("cat") == "ann down; bob down; dan down"
 
   // Each node judges for itself.
   net.talk("cat", "bob")
@@ -75,7 +77,7 @@ test "a new fact isn't a sign of life, and a down member's facts are relayed" {
   net.tick("ann", times: 3)
   net.nodes["bob"].set("zone", "east")
   net.talk("ann", "bob")
-  expect net.news("ann") == `bob down; bob set("zone", "east")`
+  expect net.take_reports("ann") == `bob down; bob set("zone", "east")`
 
   net.start("cat")
   net.talk("cat", "ann")
@@ -91,7 +93,7 @@ test "a heartbeat from before a member joined isn't a new one" {
   net.exchange("bob", "ann")
   net.tick("ann", times: 3)
   net.replay("ann")
-  expect net.news("ann") == "bob joined; bob down"
+  expect net.take_reports("ann") == "bob joined; bob down"
 }
 
 test "a restart makes a member up, and then only the new run's heartbeats count" {
@@ -101,16 +103,16 @@ test "a restart makes a member up, and then only the new run's heartbeats count"
   net.tick("ann", times: 3)
   net.start("bob", generation: 2)
   net.talk("ann", "bob")
-  expect net.news("ann") == "bob down; bob restarted"
+  expect net.take_reports("ann") == "bob down; bob restarted"
   expect net.nodes["ann"].up_members() == ["ann", "bob"]
 
   net.tick("ann", times: 2)
   net.replay("ann")
-  expect net.news("ann") == ""
+  expect net.take_reports("ann") == ""
   net.tick("ann")
   net.tick("bob")
   net.talk("ann", "bob")
-  expect net.news("ann") == "bob down; bob up"
+  expect net.take_reports("ann") == "bob down; bob up"
 }
 
 test "a node's own heartbeat is in each of its digests, however few names fit" {
@@ -123,6 +125,6 @@ test "a node's own heartbeat is in each of its digests, however few names fit" {
     _ = net.deliver(net.nodes["node 1"].start_exchange(), "node 0")
   }
 
-  expect not net.news("node 0").contains("node 1 down")
+  expect not net.take_reports("node 0").contains("node 1 down")
   expect net.nodes["node 0"].up_members() == ["node 0", "node 1"]
 }

@@ -1,4 +1,5 @@
-// Nodes that are called by name, on a network that keeps every message and what each node reported.
+// Nodes that are called by name, on a network that loses nothing. It keeps every message, and what
+// each node reported and refused.
 import gossip { Change, Generation, Name, Node, Patience, Refusal }
 
 // These take as much room in a message as a real time and a real host's name do.
@@ -12,19 +13,14 @@ pub data Network {
   refusals: Map<Name, List<Refusal>> = Map(),
 }
 
-pub fn Network.of(names: [Name], budget: Size = gossip.default_budget) -> Network {
+pub fn Network.of(
+  names: [Name],
+  generation: Generation = 1,
+  budget: Size = gossip.default_budget,
+  patience: Patience = 3,
+) -> Network {
   var network = Network {}
-  for name in names { network.start(name, budget: budget) }
-  network
-}
-
-// Its nodes have the usual generation and the default patience.
-pub fn Network.usual(names: [Name], budget: Size = gossip.default_budget) -> Network {
-  var network = Network {}
-  for name in names {
-    network.start(name, usual_generation, budget, gossip.default_patience)
-  }
-
+  for name in names { network.start(name, generation, budget, patience) }
   network
 }
 
@@ -40,10 +36,25 @@ pub fn Network.start(
   @refusals[name] = []
 }
 
-// What a node has reported or refused since this was last asked.
-pub fn Network.news(edit self, name: Name) -> Text { replace(edit @reports[name], []).join("; ") }
+// The changes that a node has reported since this was last asked. A test that expects refusals has
+// to take those first, so that none goes unnoticed.
+pub fn Network.take_reports(edit self, name: Name) -> Text {
+  expect @refusals[name].is_empty()
+  replace(edit @reports[name], []).join("; ")
+}
 
-pub fn Network.clear_news(edit self) {
+// The same, leaving out the changes to other publishers.
+pub fn Network.take_reports_of(edit self, name: Name, publisher: Name) -> Text {
+  @reports[name].retain(line => line.starts_with("{publisher} "))
+  @take_reports(name)
+}
+
+// The refusals that a node has made since this was last asked.
+pub fn Network.take_refusals(edit self, name: Name) -> List<Refusal> {
+  replace(edit @refusals[name], [])
+}
+
+pub fn Network.clear_reports(edit self) {
   for _, edit lines in @reports { lines.clear() }
 }
 
@@ -76,7 +87,7 @@ pub fn Network.agree(edit self) {
     for peer in names.filter(name => name != opener) { @talk(opener, peer) }
   }
 
-  @clear_news()
+  @clear_reports()
 }
 
 // Delivers every earlier message to this node, whoever it was for.
@@ -88,7 +99,6 @@ pub fn Network.replay(edit self, name: Name) {
 pub fn Network.deliver(edit self, message: [u8], name: Name) -> List<List<u8>> {
   @sent.push(copy message)
   received = @nodes[name].receive(message) catch refusal {
-    @reports[name].push("refused: {refusal}")
     @refusals[name].push(refusal)
     return []
   }

@@ -1,4 +1,4 @@
-import gossip { Change, Name, Node, Position, TooLarge }
+import gossip { Change, HasLeft, Name, Node, NotDown, Position, Refusal, TooLarge }
 import ./helpers { exchange }
 
 test "one exchange carries facts in both directions" {
@@ -224,4 +224,15 @@ test "a node with a smaller budget relays only up to a fact that's too large for
 
   exchange(edit cy, edit ann)
   expect cy.facts("ann") == ann.facts("ann")
+}
+
+test "what failures say" {
+  expect "{TooLarge { needed_budget: 96 }}" == "that needs a gossip budget of at least 96 bytes"
+  expect "{HasLeft {}}" == "this node has left its cluster"
+  expect "{NotDown {}}" == "this node doesn't hold that member as down"
+  expect "{Refusal.malformed}" == "that isn't a gossip message"
+  expect "{Refusal.name_too_long(TooLarge { needed_budget: 117 })}"
+    == "a publisher's name is too long: that needs a gossip budget of at least 117 bytes"
+  expect "{Refusal.superseded(50)}" == "another run with this node's name has used generation 50"
+  expect "{Refusal.removed(2)}" == "this node was removed, and needs a generation above 2"
 }

@@ -10,7 +10,7 @@ test "raising the patience gives a silent member longer" {
   expect net.nodes["ann"].patience() == 5
   for expected in ["", "", "bob down", ""] {
     net.tick("ann")
-    expect net.news("ann") == expected
+    expect net.take_reports("ann") == expected
   }
 }
 
@@ -22,15 +22,15 @@ test "a lowered patience counts the ticks that have passed, and outlasts a sign 
   net.set_patience("ann", 3)
   for expected in ["", "bob down"] {
     net.tick("ann")
-    expect net.news("ann") == expected
+    expect net.take_reports("ann") == expected
   }
 
   net.tick("bob")
   net.talk("ann", "bob")
-  expect net.news("ann") == "bob up"
+  expect net.take_reports("ann") == "bob up"
   for expected in ["", "", "bob down"] {
     net.tick("ann")
-    expect net.news("ann") == expected
+    expect net.take_reports("ann") == expected
   }
 }
 
@@ -38,15 +38,16 @@ test "a new patience holds for later members and later runs" {
   var net = Network.of(["ann", "bob"])
   net.set_patience("ann", 1)
   net.talk("ann", "bob")
-  expect net.news("ann") == "bob joined"
+  expect net.take_reports("ann") == "bob joined"
   net.tick("ann")
-  expect net.news("ann") == "bob down"
+  expect net.take_reports("ann") == "bob down"
 
   net.start("bob", generation: 2)
   net.talk("ann", "bob")
-  expect net.news("ann") == "bob restarted" and net.nodes["ann"].up_members() == ["ann", "bob"]
+  expect net.take_reports("ann") == "bob restarted"
+    and net.nodes["ann"].up_members() == ["ann", "bob"]
   net.tick("ann")
-  expect net.news("ann") == "bob down"
+  expect net.take_reports("ann") == "bob down"
 }
 
 test "a node's patience is its own" {
@@ -55,7 +56,7 @@ test "a node's patience is its own" {
   net.agree()
   net.set_patience("ann", 6)
   net.talk("ann", "bob")
-  expect net.news("ann") == "" and net.news("bob") == ""
+  expect net.take_reports("ann") == "" and net.take_reports("bob") == ""
   for _, node in net.nodes {
     expect node.position("ann") == Position { generation: 1, version: 1 }
     expect node.get("ann", "zone") == "east"
@@ -65,7 +66,7 @@ test "a node's patience is its own" {
   for expected in ["", "", "ann down"] {
     net.tick("ann")
     net.tick("bob")
-    expect net.news("ann") == "" and net.news("bob") == expected
+    expect net.take_reports("ann") == "" and net.take_reports("bob") == expected
   }
 }
 
@@ -78,7 +79,7 @@ test "the same patience again does nothing, and a node that has left can still c
   net.set_patience("ann", 4)
   for expected in ["", "bob down"] {
     net.tick("ann")
-    expect net.news("ann") == expected
+    expect net.take_reports("ann") == expected
   }
 
   expect net.nodes["ann"].set("zone", "east") fails gossip.HasLeft {}
@@ -91,11 +92,12 @@ test "lowering the patience to a member's silence reports it down at once, in or
   net.tick("bob")
   net.talk("cat", "bob")
   net.set_patience("cat", each(1, 2))
-  expect net.news("cat") == "ann down; dan down" and net.nodes["cat"].up_members() == ["bob", "cat"]
+  expect net.take_reports("cat") == "ann down; dan down"
+    and net.nodes["cat"].up_members() == ["bob", "cat"]
 
   net.remove("cat", "dan")
   net.tick("cat", times: 9)
-  expect net.news("cat") == "dan left; bob down"
+  expect net.take_reports("cat") == "dan left; bob down"
 }
 
 test "raising the patience past a member's silence reports it up at once, until that runs out" {
@@ -103,14 +105,14 @@ test "raising the patience past a member's silence reports it up at once, until 
   net.agree()
   net.tick("ann", times: 5)
   net.set_patience("ann", 5)
-  expect net.news("ann") == "bob down; cat down"
+  expect net.take_reports("ann") == "bob down; cat down"
 
   net.set_patience("ann", 6)
-  expect net.news("ann") == "bob up; cat up"
+  expect net.take_reports("ann") == "bob up; cat up"
   expect net.nodes["ann"].up_members() == ["ann", "bob", "cat"]
   expect net.nodes["ann"].remove("bob") fails gossip.NotDown {}
   net.tick("ann")
-  expect net.news("ann") == "bob down; cat down"
+  expect net.take_reports("ann") == "bob down; cat down"
 }
 
 test "no patience brings back a member that was removed" {
@@ -120,7 +122,8 @@ test "no patience brings back a member that was removed" {
   net.remove("ann", "bob")
   net.set_patience("ann", Int.max_value())
   net.replay("ann")
-  expect net.news("ann") == "bob down; bob left" and net.nodes["ann"].publishers() == ["ann"]
+  expect net.take_reports("ann") == "bob down; bob left"
+    and net.nodes["ann"].publishers() == ["ann"]
 }
 
 test "a change of patience doesn't show in a node's messages" {

@@ -13,7 +13,7 @@ fn add_members(edit node: Node, count: Size) {
 
 // The generation in each refusal that a node has made since this was last asked.
 fn warnings(edit net: Network, name: Name) -> List<Generation> {
-  replace(edit net.refusals[name], []).map(refusal => {
+  net.take_refusals(name).map(refusal => {
     :removed(generation) | :superseded(generation) = refusal else panic("refused: {refusal}")
     generation
   })
@@ -21,7 +21,7 @@ fn warnings(edit net: Network, name: Name) -> List<Generation> {
 
 // ann knows that cat's generation 100 left, and holds its generation 101.
 fn after_leaving_and_restarting() -> Network {
-  var net = Network.usual(["ann"])
+  var net = Network.of(["ann"], usual_generation)
   net.start("cat", generation: 100)
   net.talk("cat", "ann")
   net.nodes["cat"].leave()
@@ -38,7 +38,7 @@ test "starting above the generation in any refusal replaces the run that the pee
   var net = after_leaving_and_restarting()
   net.start("cat", generation: 5)
   net.exchange("cat", "ann")
-  expect net.refusals["cat"] == [:removed(101), :superseded(101)]
+  expect net.take_refusals("cat") == [:removed(101), :superseded(101)]
   expect net.nodes["ann"].position("cat")?.generation == 101
 
   net.start("cat", generation: 102)
@@ -61,7 +61,7 @@ test "a large cluster gives the same generation, and the warning doesn't end tha
 
   net.nodes["cat"] = later
   net.replay("cat")
-  expect net.refusals["cat"].is_empty()
+  expect net.take_refusals("cat").is_empty()
 }
 
 type MemberCount = Int where 0 <= it <= 40
@@ -77,7 +77,7 @@ test "each refusal gives the latest run that the peer knows of, however full its
   departed: MemberCount,
   ann_leaves: Bool,
 ) {
-  var net = Network.of(["ann"], budget)
+  var net = Network.of(["ann"], budget: budget)
   net.nodes["ann"].set("k", "v".repeat(budget - 49))
   add_members(edit net.nodes["ann"], departed)
   net.tick("ann", times: 3)

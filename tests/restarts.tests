@@ -3,7 +3,7 @@ import gossip { Name }
 import ./network { Network, ip, usual_generation }
 
 test "one exchange with a busy peer tells of a restart" {
-  var net = Network.usual([ip])
+  var net = Network.of([ip], usual_generation)
   generation = usual_generation + each(0..100)
   net.start("ann", generation)
   net.start("bob", generation)
