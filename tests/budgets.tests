@@ -1,6 +1,81 @@
-// Runs a line of nodes whose budgets differ, so that some names and facts are too large for some of
-// them. That must cost a node only what can't reach it.
-import gossip { Name, Node }
+// Names and facts that are too large for some node's budget. They must cost a node only what can't
+// reach it.
+import gossip { Name, Node, Position, TooLarge }
+import ./helpers { exchange }
+
+test "a budget has to have room for the node's name" {
+  expect Node.new("ann", 1, budget: each(0, 95)) fails TooLarge { needed_budget: 96 }
+  expect Node.new("ann", 1, budget: 96).name() == "ann"
+}
+
+test "the longest name that a node can list is accepted" {
+  var ann = Node.new("ann", 1, budget: 117), long = Node.new("n".repeat(10), 1)
+  exchange(edit ann, edit long)
+  expect ann.publishers() == ["ann", "nnnnnnnnnn"]
+}
+
+test "a name that this node could never list is refused" {
+  var ann = Node.new("ann", 1, budget: 116), long = Node.new("n".repeat(10), 1)
+  expect exchange(edit ann, edit long) fails :name_too_long(TooLarge { needed_budget: 117 })
+  expect ann.publishers() == ["ann"]
+}
+
+test "a name that's too long doesn't get in beside a short one, and is reported" {
+  var ann = Node.new("ann", 1, budget: 116), bob = Node.new("bob", 1)
+  var long = Node.new("n".repeat(10), 1)
+  exchange(edit bob, edit long)
+
+  // The one with a fact usually comes first in the message.
+  if each(true, false) { bob.set("zone", "east") } else { long.set("zone", "east") }
+  exchange(edit bob, edit long)
+  received = ann.receive(bob.receive(ann.start_exchange()).replies[0])
+  expect received.skipped == ["nnnnnnnnnn"]
+  expect ann.publishers() == ["ann", "bob"] and ann.facts("bob") == bob.facts("bob")
+
+  // Now it's all that bob has left to send.
+  expect exchange(edit ann, edit bob) fails :name_too_long(TooLarge { needed_budget: 117 })
+  expect ann.publishers() == ["ann", "bob"]
+}
+
+test "a name that's too long doesn't stop a node from learning of the others" {
+  var small = Node.new("small", 1, budget: 150), hub = Node.new("hub", 1)
+  var long = Node.new("worker-17.eu-west-1.compute.internal", 1)
+  exchange(edit hub, edit long)
+  hub.set("address", "10.0.0.1")
+  exchange(edit small, edit hub)
+  expect small.get("hub", "address") == "10.0.0.1"
+}
+
+test "a skipped publisher whose facts would fill every message doesn't shut out the others" {
+  var small = Node.new("small", 1, budget: 116), hub = Node.new("hub", 1)
+  var long = Node.new("n".repeat(10), 1)
+  for key in 0..300 { long.set("{key}", "") }
+  for _ in 0..3 { exchange(edit hub, edit long) }
+  hub.set("address", "10.0.0.1")
+  for _ in 0..200 {
+    _ = small.receive(hub.receive(small.start_exchange()).replies[0]) catch :name_too_long(_) {
+      continue
+    }
+  }
+
+  expect small.get("hub", "address") == "10.0.0.1"
+}
+
+test "a node with a smaller budget relays only up to a fact that's too large for it" {
+  var ann = Node.new("ann", 1), bob = Node.new("bob", 1, budget: 116), cy = Node.new("cy", 1)
+  ann.set("zone", "east")
+  ann.set("certificate", "x".repeat(100))
+  ann.set("load", "low")
+  exchange(edit bob, edit ann)
+  exchange(edit cy, edit bob)
+  expect bob.facts("ann") == ann.facts("ann")
+  expect cy.position("ann") == Position { generation: 1, version: 1 }
+
+  exchange(edit cy, edit ann)
+  expect cy.facts("ann") == ann.facts("ann")
+}
+
+// The rest of this file runs a line of nodes with any mix of names, budgets and facts.
 
 // This takes the most bytes that a number can, which leaves a digest no room to spare.
 const generation = Int.max_value()

@@ -52,11 +52,6 @@ test "a message from before a restart changes nothing after it" {
   expect bob.get("ann", "beat") == "0"
 }
 
-test "a budget has to have room for the node's name" {
-  expect Node.new("ann", 1, budget: each(0, 95)) fails TooLarge { needed_budget: 96 }
-  expect Node.new("ann", 1, budget: 96).name() == "ann"
-}
-
 test "the largest fact that's accepted gets through, and so does its deletion" {
   var ann = Node.new("ann", Int.max_value(), budget: 100), bob = Node.new("bob", 1, budget: 100)
   key = "k".repeat(53)
@@ -114,84 +109,6 @@ test "other traffic is refused" {
   expect ann.receive(each("", "GET / HTTP/1.1")) fails :malformed
 }
 
-test "a node that restarts without raising its generation is told so, and can recover" {
-  var ann = Node.new("ann", 50), bob = Node.new("bob", 1)
-  ann.set("zone", "east")
-  exchange(edit ann, edit bob)
-
-  ann = Node.new("ann", each(49, 50))
-  expect ann.receive(bob.start_exchange()) fails :superseded(50)
-  expect exchange(edit ann, edit bob) fails :superseded(50)
-  expect ann.get("ann", "zone") is none
-
-  ann = Node.new("ann", 51)
-  ann.set("zone", "west")
-  exchange(edit ann, edit bob)
-  expect bob.get("ann", "zone") == "west"
-}
-
-test "a node is told of a later run with its name, even one with fewer updates" {
-  var ann = Node.new("ann", 50), bob = Node.new("bob", 1)
-  exchange(edit ann, edit bob)
-
-  ann = Node.new("ann", 49)
-  ann.set("zone", "east")
-  expect ann.receive(bob.start_exchange()) fails :superseded(50)
-}
-
-test "a name that this node could never list is refused" {
-  var ann = Node.new("ann", 1, budget: 116), long = Node.new("n".repeat(10), 1)
-  expect exchange(edit ann, edit long) fails :name_too_long(TooLarge { needed_budget: 117 })
-  expect ann.publishers() == ["ann"]
-}
-
-test "a name that's too long doesn't get in beside a short one, and is reported" {
-  var ann = Node.new("ann", 1, budget: 116), bob = Node.new("bob", 1)
-  var long = Node.new("n".repeat(10), 1)
-  exchange(edit bob, edit long)
-
-  // The one with a fact usually comes first in the message.
-  if each(true, false) { bob.set("zone", "east") } else { long.set("zone", "east") }
-  exchange(edit bob, edit long)
-  received = ann.receive(bob.receive(ann.start_exchange()).replies[0])
-  expect received.skipped == ["nnnnnnnnnn"]
-  expect ann.publishers() == ["ann", "bob"] and ann.facts("bob") == bob.facts("bob")
-
-  // Now it's all that bob has left to send.
-  expect exchange(edit ann, edit bob) fails :name_too_long(TooLarge { needed_budget: 117 })
-  expect ann.publishers() == ["ann", "bob"]
-}
-
-test "a name that's too long doesn't stop a node from learning of the others" {
-  var small = Node.new("small", 1, budget: 150), hub = Node.new("hub", 1)
-  var long = Node.new("worker-17.eu-west-1.compute.internal", 1)
-  exchange(edit hub, edit long)
-  hub.set("address", "10.0.0.1")
-  exchange(edit small, edit hub)
-  expect small.get("hub", "address") == "10.0.0.1"
-}
-
-test "a skipped publisher whose facts would fill every message doesn't shut out the others" {
-  var small = Node.new("small", 1, budget: 116), hub = Node.new("hub", 1)
-  var long = Node.new("n".repeat(10), 1)
-  for key in 0..300 { long.set("{key}", "") }
-  for _ in 0..3 { exchange(edit hub, edit long) }
-  hub.set("address", "10.0.0.1")
-  for _ in 0..200 {
-    _ = small.receive(hub.receive(small.start_exchange()).replies[0]) catch :name_too_long(_) {
-      continue
-    }
-  }
-
-  expect small.get("hub", "address") == "10.0.0.1"
-}
-
-test "the longest name that a node can list is accepted" {
-  var ann = Node.new("ann", 1, budget: 117), long = Node.new("n".repeat(10), 1)
-  exchange(edit ann, edit long)
-  expect ann.publishers() == ["ann", "nnnnnnnnnn"]
-}
-
 // The order in which a new node passes on the same twelve publishers, which are equally far behind.
 fn relay_order(name: Name, generation: Int) -> List<Name> {
   var relay = Node.new(name, generation), reader = Node.new("reader", 1)
@@ -210,20 +127,6 @@ test "each run of each node breaks ties in its own way, and does so repeatably" 
   expect order.size == 12 and order == relay_order("ann", 1)
   expect order != relay_order("bob", 1)
   expect order != relay_order("ann", 2)
-}
-
-test "a node with a smaller budget relays only up to a fact that's too large for it" {
-  var ann = Node.new("ann", 1), bob = Node.new("bob", 1, budget: 116), cy = Node.new("cy", 1)
-  ann.set("zone", "east")
-  ann.set("certificate", "x".repeat(100))
-  ann.set("load", "low")
-  exchange(edit bob, edit ann)
-  exchange(edit cy, edit bob)
-  expect bob.facts("ann") == ann.facts("ann")
-  expect cy.position("ann") == Position { generation: 1, version: 1 }
-
-  exchange(edit cy, edit ann)
-  expect cy.facts("ann") == ann.facts("ann")
 }
 
 test "what failures say" {

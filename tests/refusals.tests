@@ -1,6 +1,32 @@
 // What a run is told when its peer knows of a later one with the same name.
 import gossip { Generation, Name, Node, Refusal }
+import ./helpers { exchange }
 import ./network { Network, usual_generation }
+
+test "a node that restarts without raising its generation is told so, and can recover" {
+  var ann = Node.new("ann", 50), bob = Node.new("bob", 1)
+  ann.set("zone", "east")
+  exchange(edit ann, edit bob)
+
+  ann = Node.new("ann", each(49, 50))
+  expect ann.receive(bob.start_exchange()) fails :superseded(50)
+  expect exchange(edit ann, edit bob) fails :superseded(50)
+  expect ann.get("ann", "zone") is none
+
+  ann = Node.new("ann", 51)
+  ann.set("zone", "west")
+  exchange(edit ann, edit bob)
+  expect bob.get("ann", "zone") == "west"
+}
+
+test "a node is told of a later run with its name, even one with fewer updates" {
+  var ann = Node.new("ann", 50), bob = Node.new("bob", 1)
+  exchange(edit ann, edit bob)
+
+  ann = Node.new("ann", 49)
+  ann.set("zone", "east")
+  expect ann.receive(bob.start_exchange()) fails :superseded(50)
+}
 
 // Each has a 21-byte name.
 fn add_members(edit node: Node, count: Size) {
