@@ -2,6 +2,7 @@
 // reach it.
 import gossip { Name, Node, Position, TooLarge }
 import ./helpers { exchange }
+import ./network { Network }
 
 test "a budget has to have room for the node's name" {
   expect Node.new("ann", 1, budget: each(0, 95)) fails TooLarge { needed_budget: 96 }
@@ -35,6 +36,21 @@ test "a name that's too long doesn't get in beside a short one, and is reported"
   // Now it's all that bob has left to send.
   expect exchange(edit ann, edit bob) fails :name_too_long(TooLarge { needed_budget: 117 })
   expect ann.publishers() == ["ann", "bob"]
+}
+
+test "of two names that are too long, a refusal gives the lesser need, and both are skipped" {
+  var net = Network.of(["bob", "nnnnnnnnnnnn", "ééééé"])
+  net.start("ann", budget: 96)
+  net.talk("ann", "bob")
+  net.talk("bob", "nnnnnnnnnnnn")
+  net.talk("bob", "ééééé")
+  net.exchange("ann", "bob")
+  expect net.take_refusals("ann") == [:name_too_long(TooLarge { needed_budget: 117 })]
+
+  net.nodes["bob"].set("k", "v")
+  replies = net.deliver(net.nodes["ann"].start_exchange(), "bob")
+  expect net.nodes["ann"].receive(replies[0]).skipped.sorted() == ["nnnnnnnnnnnn", "ééééé"]
+  expect net.nodes["ann"].get("bob", "k") == "v"
 }
 
 test "a name that's too long doesn't stop a node from learning of the others" {

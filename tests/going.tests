@@ -79,6 +79,26 @@ test "an end is still passed on by a node that holds a later run" {
     == `cat left; cat deleted("run 1"); cat joined; cat set("run 3", "")`
 }
 
+test "a node that meets the later run first reports a restart, and never the end before it" {
+  var net = Network.of(["ann", "bob", "cat"])
+  net.nodes["cat"].set("zone", "west")
+  net.talk("cat", "ann")
+  net.talk("cat", "bob")
+  net.nodes["cat"].leave()
+  net.talk("cat", "bob")
+  net.clear_reports()
+
+  net.start("cat", generation: 2)
+  net.nodes["cat"].set("zone", "west")
+  net.talk("cat", "ann")
+  expect net.take_reports_of("ann", publisher: "cat")
+    == `cat restarted; cat deleted("zone"); cat set("zone", "west")`
+
+  net.talk("ann", "bob")
+  expect net.take_reports_of("ann", publisher: "cat") == ""
+  expect net.take_reports_of("bob", publisher: "cat") == `cat joined; cat set("zone", "west")`
+}
+
 test "ends that don't fit in one message follow in later ones" {
   var net = Network.of(["bob"])
   net.start("ann", budget: 108)
@@ -192,4 +212,24 @@ test "one exchange tells a peer of leaving, however few names fit in its digests
     if index % 2 == 0 { net.exchange("node 0", peer) } else { net.exchange(peer, "node 0") }
     expect net.take_reports(peer) == "node 0 left"
   }
+}
+
+test "a node that leaves after it was removed is never told so, and still takes facts" {
+  var net = Network.of(["ann", "bob"])
+  net.nodes["bob"].set("zone", "west")
+  net.talk("ann", "bob")
+  net.tick("ann", times: 3)
+  net.remove("ann", "bob")
+  net.clear_reports()
+
+  net.nodes["bob"].leave()
+  net.nodes["bob"].delete("zone")
+  net.nodes["ann"].set("k", "v")
+  net.talk("bob", "ann")
+  expect net.take_refusals("ann").is_empty() and net.take_refusals("bob").is_empty()
+  expect net.take_reports("ann") == ""
+
+  bob = net.nodes["bob"]
+  expect bob.get("ann", "k") == "v" and bob.up_members() == ["ann", "bob"]
+  expect bob.facts("bob")?.size == 0 and bob.position("bob")?.version == 2
 }

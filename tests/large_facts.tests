@@ -56,6 +56,58 @@ test "a large fact doesn't keep a node from being told that it was removed" {
   expect net.take_refusals(ip) == [:removed(usual_generation)]
 }
 
+test "a removed node takes the facts that follow its removal in a message of their own" {
+  x = Name("x".repeat(39))
+  var net = Network.of(["ann", x], usual_generation)
+  net.talk("ann", x)
+  net.tick("ann", times: 3)
+  net.remove("ann", x)
+
+  (size, is_taken) = each((1151, true), (1, false))
+  value = "v".repeat(size)
+  net.nodes["ann"].set("k", value)
+  net.exchange(x, "ann")
+  expect net.take_refusals(x) == [:removed(usual_generation)]
+  expect net.nodes[x].get("ann", "k") == if is_taken { value } else { none }
+}
+
+test "two nodes that have left swap their ends and two large facts in six messages" {
+  (x, y) = (Name("x".repeat(39)), Name("y".repeat(39)))
+  var net = Network.of(["ann", "bob", x, y], usual_generation)
+  value = "v".repeat(1151)
+  net.nodes["ann"].set("k", value)
+  net.nodes["bob"].set("k", value)
+  net.talk("ann", x)
+  net.talk("bob", y)
+  net.nodes[x].leave()
+  net.nodes[y].leave()
+
+  net.sent.clear()
+  net.exchange(x, y)
+  expect net.sent.size == 6
+  for (name, other) in either_way(x, y) {
+    expect net.take_refusals(name).is_empty()
+    expect net.nodes[name].get("ann", "k") == value and net.nodes[name].get("bob", "k") == value
+    expect net.nodes[name].position(other) is none
+  }
+}
+
+test "if a publisher dies partway, two nodes at one position may hold different facts of it" {
+  var net = Network.of(["ann", "bob", "cat"])
+  large = "v".repeat(700)
+  net.nodes["cat"].set("a", "old")
+  net.nodes["cat"].set("b", large)
+  net.talk("cat", "ann")
+  net.nodes["cat"].set("a", large)
+  net.exchange("cat", "bob")
+  net.talk("ann", "bob", exchanges: 100)
+
+  (ann, bob) = (net.nodes["ann"], net.nodes["bob"])
+  expect ann.position("cat")?.version == 2 and bob.position("cat")?.version == 2
+  expect ann.get("cat", "b") == large and bob.get("cat", "b") == large
+  expect ann.get("cat", "a") == "old" and bob.get("cat", "a") is none
+}
+
 type Budget = Int where 204 <= it <= 1200  // The least is what ip's name needs.
 type SpareBytes = Int where 0 <= it <= 100
 
