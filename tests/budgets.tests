@@ -1,7 +1,7 @@
 // Names and facts that are too large for some node's budget. They must cost a node only what can't
 // reach it.
 import gossip { Name, Node, Position, TooLarge }
-import ./helpers { exchange }
+import ../bench/exchange { exchange, exchange_by }
 import ./network { Network }
 
 test "a budget has to have room for the node's name" {
@@ -155,12 +155,9 @@ fn has_settled(line: [Node]) -> Bool {
 }
 
 // A refused message is dropped, and the rest of the exchange goes on.
-fn deliver(message: [u8], edit sender: Node, edit receiver: Node) {
-  expect message.size <= sender.budget
-  received = receiver.receive(message) catch :name_too_long(_) { return }
-
-  // allow(may-not-terminate): an exchange is at most three messages deep.
-  for reply in received.replies { deliver(reply, edit receiver, edit sender) }
+fn replies_to(message: [u8], edit receiver: Node) -> List<List<u8>> {
+  received = receiver.receive(message) catch :name_too_long(_) { return [] }
+  received.replies
 }
 
 test "whatever the budgets, each node learns all that can reach it" (members: Line) {
@@ -168,7 +165,7 @@ test "whatever the budgets, each node learns all that can reach it" (members: Li
   for _ in 0..2000 {
     if has_settled(line) { break }
     for index in 1..line.size {
-      deliver(line[index].start_exchange(), edit line[index], edit line[index - 1])
+      exchange_by(edit line[index], edit line[index - 1], replies_to)
     }
   }
 

@@ -2,7 +2,7 @@
 // step, the rules in NOTES.md are checked against a full history of what everyone has published.
 import gossip { Change, Name, Node, Patience, Position }
 import random { Rng }
-import ./helpers { exchange }
+import ../bench/exchange { exchange }
 import ./judge { Judge }
 
 // With the smallest budget, a digest has room for only four of these.

@@ -1,5 +1,5 @@
 import gossip { Change, Name, Node, Position }
-import ./helpers { exchange }
+import ../bench/exchange { exchange }
 import ./network { Network }
 
 test "a silent member goes down once and keeps its facts, and a heartbeat brings it up" {

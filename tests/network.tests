@@ -1,6 +1,7 @@
 // Nodes that are called by name, on a network that loses nothing. It keeps every message, and what
 // each node reported and refused.
 import gossip { Change, Generation, Name, Node, Patience, Refusal }
+import ../bench/exchange { exchange_by }
 
 // These take as much room in a message as a real time and a real host's name do.
 pub const usual_generation = 1_800_000_000_000
@@ -71,9 +72,12 @@ pub fn Network.remove(edit self, remover: Name, member: Str) {
 }
 
 pub fn Network.exchange(edit self, opener: Name, peer: Name) {
-  for reply in @deliver(@nodes[opener].start_exchange(), peer) {
-    for last in @deliver(reply, opener) { expect @deliver(last, peer).is_empty() }
-  }
+  @nodes.edit_two(opener, peer, (first, second) => {
+    exchange_by(edit first, edit second, (message, receiver) => {
+      @sent.push(copy message)
+      receive(message, edit receiver, edit @reports, edit @refusals)
+    })
+  })
 }
 
 pub fn Network.talk(edit self, opener: Name, peer: Name, exchanges: Int = 3) {
@@ -98,16 +102,28 @@ pub fn Network.replay(edit self, name: Name) {
 // Returns the replies.
 pub fn Network.deliver(edit self, message: [u8], name: Name) -> List<List<u8>> {
   @sent.push(copy message)
-  received = @nodes[name].receive(message) catch refusal {
-    @refusals[name].push(refusal)
+  receive(message, edit @nodes[name], edit @reports, edit @refusals)
+}
+
+// Records what the node reports or refuses, and returns its replies.
+fn receive(
+  message: [u8],
+  edit node: Node,
+  edit reports: Map<Name, List<Text>>,
+  edit refusals: Map<Name, List<Refusal>>,
+) -> List<List<u8>> {
+  received = node.receive(message) catch refusal {
+    refusals[node.name()].push(refusal)
     return []
   }
 
-  expect received.replies.all(reply => reply.size <= @nodes[name].budget)
-  @record(name, received.changes)
+  expect received.replies.all(reply => reply.size <= node.budget)
+  reports[node.name()].append(received.changes.map(describe))
   received.replies
 }
 
 fn Network.record(edit self, name: Name, changes: [Change]) {
-  for change in changes { @reports[name].push("{change.publisher} {change.event}") }
+  @reports[name].append(changes.map(describe))
 }
+
+fn describe(change: Change) -> Text { "{change.publisher} {change.event}" }

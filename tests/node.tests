@@ -1,5 +1,5 @@
 import gossip { Change, HasLeft, Name, Node, NotDown, Position, Refusal, TooLarge }
-import ./helpers { exchange }
+import ../bench/exchange { exchange }
 
 test "one exchange carries facts in both directions" {
   var ann = Node.new("ann", 1), bob = Node.new("bob", 4)

@@ -1,6 +1,6 @@
 // What a run is told when its peer knows of a later one with the same name.
 import gossip { Generation, Name, Node, Refusal }
-import ./helpers { exchange }
+import ../bench/exchange { exchange }
 import ./network { Network, usual_generation }
 
 test "a node that restarts without raising its generation is told so, and can recover" {
