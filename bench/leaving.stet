@@ -1,21 +1,17 @@
 // Measures how many rounds it takes until no node that stays holds any that left at once. The
 // cluster has 21-byte names and five facts each, and loses one message in ten.
-import gossip { Node }
-import random
-import ./crowd
+import ./crowd { Crowd }
 
 fn rounds_to_leave(node_count: Int, leaving: Int, seed: Int) -> Int {
-  var nodes = crowd.start(node_count, seed, gossip.default_patience), rng = random.new(seed)
-  while nodes.any(node => node.publishers().size < node_count) {
-    crowd.run_round(edit nodes, edit rng)
-  }
+  var crowd = Crowd.new(node_count, seed)
+  while crowd.nodes.any(node => node.publishers().size < node_count) { crowd.run_round() }
 
   staying = node_count - leaving
-  for edit node in nodes[staying..] { node.leave() }
+  for edit node in crowd.nodes[staying..] { node.leave() }
 
   var rounds = 0
-  while nodes[..staying].any(node => node.publishers().size > staying) {
-    crowd.run_round(edit nodes, edit rng)
+  while crowd.nodes[..staying].any(node => node.publishers().size > staying) {
+    crowd.run_round()
     rounds += 1
   }
 

@@ -1,25 +1,8 @@
-// Starts a cluster from nothing, and measures how long its nodes take to agree.
+// Starts a cluster from nothing, and measures how long its nodes take to agree. They have short
+// names, and no message is lost.
 import gossip { Node }
 import random
-
-type Packet { sender: Int, receiver: Int, bytes: List<u8> }
-
-// Returns how many facts the two nodes learned.
-fn exchange(edit nodes: List<Node>, opener: Int, peer: Int) -> Int {
-  var learned = 0
-  var packets: List<Packet> = [
-    Packet { sender: opener, receiver: peer, bytes: nodes[opener].start_exchange() },
-  ]
-  while packets.pop() is some(packet) {
-    received = nodes[packet.receiver].receive(packet.bytes)
-    learned += received.changes.count(change => change.event is :set(_, _))
-    for bytes in received.replies {
-      packets.push(Packet { sender: packet.receiver, receiver: packet.sender, bytes })
-    }
-  }
-
-  learned
-}
+import ./crowd { Crowd }
 
 fn measure(node_count: Int, facts_each: Int) {
   started = Clock.monotonic()
@@ -28,13 +11,13 @@ fn measure(node_count: Int, facts_each: Int) {
     for index in 0..facts_each { node.set("key-{index}", "value-{index}") }
   }
 
-  var rng = random.new(1), rounds = 0, unlearned = node_count * (node_count - 1) * facts_each
+  var crowd = Crowd { nodes, rng: random.new(1), loss: 0.0, generation: 1 }
+  var rounds = 0, unlearned = node_count * (node_count - 1) * facts_each
   while unlearned > 0 {
     rounds += 1
-    for opener in 0..node_count {
-      peer = (opener + 1 + rng.below(node_count - 1)) % node_count
-      unlearned -= exchange(edit nodes, opener, peer)
-    }
+    crowd.watch_round((_, changes) => {
+      unlearned -= changes.count(change => change.event is :set(_, _))
+    })
   }
 
   Console.print("agreed after {rounds} rounds, in {Clock.monotonic() - started}")

@@ -1,16 +1,14 @@
 // Measures the least patience with which no live node would have been reported down. The cluster
 // starts from nothing, with 21-byte names and five facts each, and loses one message in ten.
 import gossip { Name }
-import random
-import ./crowd
+import ./crowd { Crowd }
 
 fn longest_silence(node_count: Int, rounds: Int, seed: Int) -> Int {
   // With a patience of 1, a tick reports just the members that gave a sign of life since the last.
-  var nodes = crowd.start(node_count, seed, patience: 1)
-  var rng = random.new(seed), longest = 0
+  var crowd = Crowd.new(node_count, seed, patience: 1), longest = 0
   var last_reports = List.filled(node_count, Map<Name, Int>())
   for round in 0..rounds {
-    for index, edit node in nodes {
+    for index, edit node in crowd.nodes {
       for change in node.tick() {
         if last_reports[index].put(change.publisher, round) is some(previous) {
           longest = max(longest, round - previous)
@@ -18,7 +16,7 @@ fn longest_silence(node_count: Int, rounds: Int, seed: Int) -> Int {
       }
     }
 
-    crowd.run_round(edit nodes, edit rng)
+    crowd.run_round()
   }
 
   // A silence that's still going on counts too.
