@@ -8,13 +8,14 @@ import fnv
 import random { Rng }
 import ./core/digest { Digest, Entry }
 import ./core/mirror
+import ./core/payload { End, Share }
 import ./core/pulse
 import ./core/replica { Replica }
 import ./core/response
 import ./core/signs
 import ./core/summary
 import ./core/traffic
-import ./core/view { End, Share, View }
+import ./core/view { View }
 import ./core/wire
 
 pub type Name = view.Name

@@ -3,11 +3,12 @@
 // type's claims, so they hold after any series of them.
 import ./gossip { Generation, Name, Node, Patience, Received, Refusal }
 import ./core/digest { Digest, Entry }
+import ./core/payload { End, Share }
 import ./core/replica { Replica }
 import ./core/traffic {
   advances, can_relay_message, can_relay_view, follows, is_cut_from, is_owed, tells_only, warns,
 }
-import ./core/view { End, Share, View, is_among }
+import ./core/view { View, is_among }
 import ./core/wire
 
 // No message ever leaves `sent`, and any of them can be delivered to anyone at any time. That

@@ -3,7 +3,7 @@ import ./pulse { Heartbeat }
 import ./replica { Position, Replica }
 import ./view { Name, View }
 
-pub data Entry { publisher: Name, position: Position, heartbeat: Heartbeat = 0 }
+pub data Entry { publisher: Name, position: Position, heartbeat: Heartbeat }
 
 pub fn entry_for(publisher: Name, held: Replica) -> Entry {
   Entry { publisher, position: held.position(), heartbeat: held.pulse.heartbeat }

@@ -2,8 +2,8 @@ const names: List<Name> = ["a", "b", "c", "d", "e"]
 
 fn covered(listed: List<Name>, is_partial: Bool) -> List<Name> {
   position = Position { generation: 1, version: 1 }
-  entries = listed.map(publisher => Entry { publisher, position })
-  digest = Digest { sender: Entry { publisher: "a", position }, entries, is_partial }
+  entries = listed.map(publisher => Entry { publisher, position, heartbeat: 0 })
+  digest = Digest { sender: Entry { publisher: "a", position, heartbeat: 0 }, entries, is_partial }
   names.filter(name => digest.covers(name))
 }
 

@@ -1,9 +1,10 @@
 // Chooses the news of ended runs that goes in a message. A peer is only told of a run that its
 // digest lists, so the news stops taking room by itself once nobody holds that run.
 import ./digest { Digest, Entry }
+import ./payload { End, Share }
 import ./restarts
 import ./traffic { is_over, is_owed, is_told, room_for_ends }
-import ./view { End, Share, View }
+import ./view { View }
 import ./wire
 
 pub data Notices {

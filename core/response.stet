@@ -3,10 +3,11 @@
 import random { Rng }
 import ./digest { Digest }
 import ./notices { Notices }
+import ./payload { End, Share }
 import ./restarts
 import ./selection
 import ./traffic
-import ./view { End, Share, View }
+import ./view { View }
 import ./wire
 
 // Returns no message if there's nothing to tell the peer.

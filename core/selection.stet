@@ -2,9 +2,10 @@
 // goes first, and `fill` takes what fits.
 import random { Rng }
 import ./digest { Digest }
+import ./payload { Share }
 import ./replica { Delta, Position, Replica, Update, Version, last_version }
 import ./traffic { can_help, is_wanted }
-import ./view { Name, Share, View }
+import ./view { Name, View }
 import ./wire
 
 // One message in this many, on average, starts with a random publisher.

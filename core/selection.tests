@@ -9,14 +9,15 @@ fn view_of(fact_counts: [(Name, Int)]) -> View {
   for (publisher, count) in fact_counts {
     updates =
       List.filled_by(count, index => Update { version: index + 1, key: "{index}", value: "v" })
-    _ = known.apply([Share { publisher, delta: Delta { generation: 1, after: 0, updates } }])
+    delta = Delta { generation: 1, after: 0, updates }
+    _ = known.apply([Share { publisher, delta, heartbeat: 0 }])
   }
 
   known
 }
 
 fn entry(publisher: Name, version: Version, generation: Int = 1) -> Entry {
-  Entry { publisher, position: Position { generation, version } }
+  Entry { publisher, position: Position { generation, version }, heartbeat: 0 }
 }
 
 // The digest of a peer that has heard of "z".

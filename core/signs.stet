@@ -1,8 +1,9 @@
 // The terms of the claims that `silent_ticks` counts the ticks since a member's last sign of life.
 import ./digest { Entry }
+import ./payload { Share }
 import ./pulse { Pulse }
 import ./replica { Generation }
-import ./view { Name, Share, View }
+import ./view { Name, View }
 
 // The owner has one more heartbeat, and everyone else one more tick of silence.
 pub spec fn has_ticked(before: View, after: View) -> Bool {

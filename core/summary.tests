@@ -1,5 +1,6 @@
+import ./payload { Share }
 import ./replica { Delta, Position }
-import ./view { Name, Share }
+import ./view { Name }
 
 // Here a digest takes 8 bytes, and each entry 5 more.
 fn budget_for(entries: Int) -> Int { 8 + 5 * entries }
@@ -9,7 +10,7 @@ fn view_of_four() -> View {
   known.publish("zone", "east")
   others: List<Name> = ["h", "b", "d"]
   delta = Delta { generation: 1, after: 0, updates: [] }
-  _ = known.apply(others.map(publisher => Share { publisher, delta }))
+  _ = known.apply(others.map(publisher => Share { publisher, delta, heartbeat: 0 }))
   known
 }
 
@@ -20,6 +21,7 @@ test "a digest that just fits is whole" (seed: u8) {
   expect whole.entries.has(Entry {
     publisher: "f",
     position: Position { generation: 7, version: 1 },
+    heartbeat: 0,
   })
 }
 

@@ -1,7 +1,8 @@
 // What the claims say of a message's bytes.
 import ./digest { Digest, Entry }
+import ./payload { End, Share }
 import ./replica { Replica, Update }
-import ./view { End, Name, Share, View, all_follow, is_among }
+import ./view { Name, View, all_follow, is_among }
 import ./wire
 
 // The bytes are a message that says only what's in the view, and skips none of its updates.

@@ -1,6 +1,7 @@
 // All that one node knows: its own facts, and a replica of each other publisher's.
 import ./digest { Digest }
 import ./mirror
+import ./payload { End, Share }
 import ./pulse { Heartbeat, Patience }
 import ./replica { Delta, Event, Generation, Position, Replica, Update, last_version }
 import ./signs
@@ -9,13 +10,6 @@ import ./signs
 pub type Name = Text where not it.is_empty()
 
 pub data Change { publisher: Name, event: Event }
-
-// One publisher's part of a message. Without the heartbeat, a node that had just learned of a run
-// would take any of its old heartbeats for a new one.
-pub data Share { publisher: Name, delta: Delta, heartbeat: Heartbeat = 0 }
-
-// News that a publisher's run has ended, and so have all its earlier ones.
-pub data End { publisher: Name, generation: Generation }
 
 pub type View {
   pub readonly owner: Name,
@@ -412,10 +406,6 @@ pub spec fn View.comes_from(self, before: View, shares: [Share]) -> Bool {
   }
 }
 
-pub spec fn Share.is_about(self, name: Name, generation: Generation) -> Bool {
-  @publisher == name and @delta.generation == generation
-}
-
 pub spec fn View.holds(self, name: Name, update: Update) -> Bool {
   @replicas.get(name) is some(held) and held.updates.has(update)
 }
@@ -507,12 +497,6 @@ pub spec fn View.knows_of(self, end: End) -> Bool {
   } else {
     @ended.get(end.publisher) == end.generation
   }
-}
-
-pub spec fn Share.is_cut_from(self, sender: View) -> Bool {
-  sender.replicas.get(@publisher) is some(held)
-    and @delta.is_cut_from(held)
-    and @heartbeat == held.pulse.heartbeat
 }
 
 proof fn publishing_or_restarting_leaves_no_gap(

@@ -2,7 +2,7 @@ import ./replica { Update }
 
 fn first_share(publisher: Name, generation: Generation) -> Share {
   update = Update { version: 1, key: "zone", value: "east" }
-  Share { publisher, delta: Delta { generation, after: 0, updates: [update] } }
+  Share { publisher, delta: Delta { generation, after: 0, updates: [update] }, heartbeat: 0 }
 }
 
 test "a new publisher is reported once, before its facts" {

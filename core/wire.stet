@@ -13,9 +13,10 @@
 import cursor { Cursor }
 import leb128
 import ./digest { Digest, Entry }
+import ./payload { End, Share }
 import ./pulse { Heartbeat }
 import ./replica { Delta, Generation, Position, Update, Version }
-import ./view { End, Name, Share }
+import ./view { Name }
 
 part layout
 
