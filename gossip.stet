@@ -428,7 +428,7 @@ pub fn Node.receive(edit self, bytes: [u8]) -> Received fails Refusal {
     }
     // Peers keep sending a publisher that this node can't list, so it mustn't hold back the rest.
     :updates(ends, shares) => {
-      changes = @view.apply_news(ends, shares.filter(share => @can_list(share.publisher)))
+      changes = @view.apply_message(ends, shares.filter(share => @can_list(share.publisher)))
       skipped = shares.map(share => share.publisher).filter(name => not @can_list(name))
       Received { replies: [], changes, skipped }
     }

@@ -10,7 +10,7 @@ fn view_of(fact_counts: [(Name, Int)]) -> View {
     updates =
       List.filled_by(count, index => Update { version: index + 1, key: "{index}", value: "v" })
     delta = Delta { generation: 1, after: 0, updates }
-    _ = known.apply([Share { publisher, delta, heartbeat: 0 }])
+    _ = known.apply_shares([Share { publisher, delta, heartbeat: 0 }])
   }
 
   known

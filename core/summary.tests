@@ -10,7 +10,7 @@ fn view_of_four() -> View {
   known.publish("zone", "east")
   others: List<Name> = ["h", "b", "d"]
   delta = Delta { generation: 1, after: 0, updates: [] }
-  _ = known.apply(others.map(publisher => Share { publisher, delta, heartbeat: 0 }))
+  _ = known.apply_shares(others.map(publisher => Share { publisher, delta, heartbeat: 0 }))
   known
 }
 

@@ -6,6 +6,8 @@ import ./pulse { Heartbeat, Patience }
 import ./replica { Delta, Event, Generation, Position, Replica, Update, last_version }
 import ./signs
 
+part view_terms, view_lemmas
+
 // Identifies a node, and stays the same when it restarts.
 pub type Name = Text where not it.is_empty()
 
@@ -144,9 +146,9 @@ pub fn View.hear_digest(edit self, digest: Digest) -> List<Change> {
     invariant mirror.are_exact(changes, old self, self)
 
     spec before = self
-    news = @hear(entry.publisher, entry.position.generation, entry.heartbeat)
-    proof mirror.exact_changes_add_up(changes, news, old self, before, self)
-    changes.append(news)
+    more = @hear(entry.publisher, entry.position.generation, entry.heartbeat)
+    proof mirror.exact_changes_add_up(changes, more, old self, before, self)
+    changes.append(more)
   }
 
   changes
@@ -192,7 +194,7 @@ pub fn View.is_ended_by(self, end: End) -> Bool {
 }
 
 // Takes in a whole message of updates. The ends go first, so that no fact of an ended run gets in.
-pub fn View.apply_news(edit self, ends: [End], shares: [Share]) -> List<Change> {
+pub fn View.apply_message(edit self, ends: [End], shares: [Share]) -> List<Change> {
   claim @owner == old @owner and @own() == (old self).own()
   claim @is_no_older_than(old self)
   claim @has_added_ends(old self, ends)
@@ -210,7 +212,7 @@ pub fn View.apply_news(edit self, ends: [End], shares: [Share]) -> List<Change> 
 
   departures = @end_runs(ends)
   spec remaining = self
-  changes = @apply(shares)
+  changes = @apply_shares(shares)
   proof mirror.exact_changes_add_up(departures, changes, old self, remaining, self)
   departures + changes
 }
@@ -229,9 +231,9 @@ pub fn View.end_runs(edit self, ends: [End]) -> List<Change> {
 
     if end.publisher == @owner { continue }
     spec before = self
-    news = @end_run(end)
-    proof mirror.exact_changes_add_up(changes, news, old self, before, self)
-    changes.append(news)
+    more = @end_run(end)
+    proof mirror.exact_changes_add_up(changes, more, old self, before, self)
+    changes.append(more)
   }
 
   changes
@@ -256,8 +258,9 @@ fn View.end_run(edit self, end: End) -> List<Change> {
   changes
 }
 
-// Takes in a message's shares, and returns what they changed, in order.
-pub fn View.apply(edit self, shares: [Share]) -> List<Change> {
+// Takes in a message's shares, apart from those of the owner or of an ended run. Returns what they
+// changed, in order.
+pub fn View.apply_shares(edit self, shares: [Share]) -> List<Change> {
   claim @owner == old @owner and @own() == (old self).own() and identical(@ended, old @ended)
   claim @is_no_older_than(old self)
   claim @comes_from(old self, shares)
@@ -305,9 +308,9 @@ pub fn View.apply(edit self, shares: [Share]) -> List<Change> {
 
     if share.publisher == @owner or @has_ended(share.publisher, share.delta.generation) { continue }
     spec before = self
-    news = @apply_share(share)
-    proof mirror.exact_changes_add_up(changes, news, old self, before, self)
-    changes.append(news)
+    more = @apply_facts_and_heartbeat(share)
+    proof mirror.exact_changes_add_up(changes, more, old self, before, self)
+    changes.append(more)
     proof progress_adds_up(old self, before, self)
     proof signs.one_more_share_is_heard(old self, before, self, shares, index)
     proof a_share_that_was_taken_was_used(share, old self, self)
@@ -319,7 +322,9 @@ pub fn View.apply(edit self, shares: [Share]) -> List<Change> {
   changes
 }
 
-fn View.apply_share(edit self, share: Share) -> List<Change> {
+// Takes in all of one share. The facts go first, since a heartbeat only counts for a run that's
+// held.
+fn View.apply_facts_and_heartbeat(edit self, share: Share) -> List<Change> {
   proved require share.publisher != @owner
     and not @has_ended(share.publisher, share.delta.generation)
   claim @has_applied(share, old self) and mirror.are_exact(result, old self, self)
@@ -330,15 +335,16 @@ fn View.apply_share(edit self, share: Share) -> List<Change> {
       if held.generation == share.delta.generation { share.heartbeat } else { 0 },
     )
 
-  var changes = @apply_delta(share)
+  var changes = @apply_facts(share)
   spec applied = self
-  news = @hear(share.publisher, share.delta.generation, share.heartbeat)
-  proof mirror.exact_changes_add_up(changes, news, old self, applied, self)
-  changes.append(news)
+  more = @hear(share.publisher, share.delta.generation, share.heartbeat)
+  proof mirror.exact_changes_add_up(changes, more, old self, applied, self)
+  changes.append(more)
   changes
 }
 
-fn View.apply_delta(edit self, share: Share) -> List<Change> {
+// Takes in one share's generation and updates, which is how a publisher joins or restarts.
+fn View.apply_facts(edit self, share: Share) -> List<Change> {
   proved require share.publisher != @owner
     and not @has_ended(share.publisher, share.delta.generation)
   claim @has_applied(share, old self) and mirror.are_exact(result, old self, self)
@@ -365,176 +371,4 @@ fn report(edit changes: List<Change>, publisher: Name, take events: List<Event>)
 
     changes.push(Change { publisher, event })
   }
-}
-
-pub spec fn View.position(self, name: Name) -> Position? { @replicas.get(name)?.position() }
-
-// It has got further than `before` with this publisher.
-pub spec fn View.is_ahead_of(self, before: View, name: Name) -> Bool {
-  @replicas.get(name) is some(held) and held.is_ahead_of(before.position(name))
-}
-
-// This has reached the generation of another node's share. If the share started just where `before`
-// had got to, this has got further, and has taken all of it.
-pub spec fn View.has_used(self, share: Share, before: View) -> Bool {
-  if share.publisher == before.owner or @has_ended(share.publisher, share.delta.generation) {
-    return true
-  }
-
-  held = @replicas.get(share.publisher) else return false
-  delta = share.delta
-  held.generation >= delta.generation
-    and if delta.is_well_formed() and delta.advances(before.position(share.publisher)) {
-      @is_ahead_of(before, share.publisher)
-        and (held.generation > delta.generation or held.version() >= last_version(delta.updates))
-    } else {
-      true
-    }
-}
-
-// Each publisher's generation and each update that's held in it comes from `before` or from a
-// share, and was of that same generation there. So nothing crosses a restart.
-pub spec fn View.comes_from(self, before: View, shares: [Share]) -> Bool {
-  every name, held in @replicas {
-    was_held = before.replicas.get(name)?.generation == held.generation
-    (was_held or any share in shares { share.is_about(name, held.generation) })
-      and every update in held.updates {
-        (was_held and before.holds(name, update)) or any share in shares {
-          share.is_about(name, held.generation) and share.delta.updates.has(update)
-        }
-      }
-  }
-}
-
-pub spec fn View.holds(self, name: Name, update: Update) -> Bool {
-  @replicas.get(name) is some(held) and held.updates.has(update)
-}
-
-// No end is forgotten, and a replica is only lost or set back by the end of its run.
-pub spec fn View.is_no_older_than(self, before: View) -> Bool {
-  (every name, generation in before.ended { @has_ended(name, generation) })
-    and every name, earlier in before.replicas {
-      @has_ended(name, earlier.generation)
-        or (@replicas.get(name) is some(later) and later.is_no_older_than(earlier))
-    }
-}
-
-spec fn View.has_applied(self, share: Share, before: View) -> Bool {
-  @owner == before.owner
-    and identical(@ended, before.ended)
-    and @is_no_older_than(before)
-    and @comes_from(before, [share])
-    and (every name, earlier in before.replicas {
-      earlier.generation <= share.delta.generation or @replicas.get(name) == earlier
-    })
-    and (@replicas.get(share.publisher) is some(held) and held.has_taken(share.delta))
-    and (every name: Name {
-      name == share.publisher or @replicas.get(name) == before.replicas.get(name)
-    })
-    and every source: Replica {
-      if before.follows(share.publisher, source) and share.delta.follows(source) {
-        @follows(share.publisher, source)
-      }
-    }
-}
-
-// It differs from `before` only in pulses.
-pub spec fn View.has_facts_of(self, before: View) -> Bool {
-  identical(@ended, before.ended)
-    and @owner == before.owner
-    and @has_left == before.has_left
-    and (every name, _ in @replicas { before.replicas.has(name) })
-    and every name, earlier in before.replicas {
-      @replicas.get(name) is some(later)
-        and later.generation == earlier.generation
-        and later.updates == earlier.updates
-    }
-}
-
-// It has just the replicas of `before` whose runs it doesn't know to have ended.
-pub spec fn View.has_only_lost_runs_of(self, before: View) -> Bool {
-  (every name, held in @replicas { before.replicas.get(name) == held })
-    and every name, earlier in before.replicas {
-      @replicas.has(name) or @has_ended(name, earlier.generation)
-    }
-}
-
-// It knows of just the ends that `before` did, and these, apart from any of its owner's.
-pub spec fn View.has_added_ends(self, before: View, ends: [End]) -> Bool {
-  every name: Name {
-    every generation: Generation {
-      @has_ended(name, generation)
-        == (before.has_ended(name, generation)
-          or (name != @owner
-            and any end in ends { end.publisher == name and generation <= end.generation }))
-    }
-  }
-}
-
-// The rule against gaps, for the publisher with this name, whose own replica is `source`.
-pub spec fn View.follows(self, name: Name, source: Replica) -> Bool {
-  if @replicas.get(name) is some(held) { held.follows(source) } else { true }
-}
-
-pub spec fn all_follow(shares: [Share], name: Name, source: Replica) -> Bool {
-  every share in shares { share.publisher != name or share.delta.follows(source) }
-}
-
-// One of the ends is of this run or a later one.
-pub spec fn is_among(ends: [End], name: Name, generation: Generation) -> Bool {
-  any end in ends { end.publisher == name and generation <= end.generation }
-}
-
-// Each end that it knows of, its owner's included, follows from one of these.
-pub spec fn View.knows_only(self, ends: [End]) -> Bool {
-  (not @has_left or is_among(ends, @owner, @own().generation))
-    and every name, generation in @ended { is_among(ends, name, generation) }
-}
-
-pub spec fn View.knows_of(self, end: End) -> Bool {
-  if end.publisher == @owner {
-    @has_left and end.generation == @own().generation
-  } else {
-    @ended.get(end.publisher) == end.generation
-  }
-}
-
-proof fn publishing_or_restarting_leaves_no_gap(
-  reader: View,
-  name: Name,
-  before: Replica,
-  after: Replica,
-) {
-  about reader.follows(name, after), after.is_no_older_than(before)
-
-  require after.is_no_older_than(before) and reader.follows(name, before)
-
-  claim reader.follows(name, after)
-}
-
-proof fn a_share_that_was_taken_was_used(share: Share, before: View, after: View) {
-  require after.is_no_older_than(before)
-  require after.replicas.get(share.publisher) is some(held) and held.has_taken(share.delta)
-  claim after.has_used(share, before)
-}
-
-proof fn a_share_stays_used(share: Share, start: View, before: View, after: View) {
-  require before.has_used(share, start) and after.is_no_older_than(before)
-  claim after.has_used(share, start)
-}
-
-proof fn progress_adds_up(start: View, middle: View, end: View) {
-  require middle.is_no_older_than(start) and end.is_no_older_than(middle)
-  claim end.is_no_older_than(start)
-}
-
-proof fn true_news_keeps_a_view_true(before: View, after: View, news: [End], true_ends: [End]) {
-  about after.has_added_ends(before, news), after.knows_only(true_ends)
-
-  require after.has_added_ends(before, news) and before.knows_only(true_ends)
-  require after.owner == before.owner and after.has_left == before.has_left
-  require after.own().generation == before.own().generation
-  require every end in news { is_among(true_ends, end.publisher, end.generation) }
-
-  claim after.knows_only(true_ends)
 }
