@@ -8,6 +8,7 @@ import fnv
 import random { Rng }
 import ./core/digest { Digest, Entry }
 import ./core/mirror
+import ./core/needs
 import ./core/payload { End, Share }
 import ./core/pulse
 import ./core/replica { Replica }
@@ -277,7 +278,7 @@ pub fn Node.receive(edit self, bytes: [u8]) -> Received fails Refusal {
   claim (fails :malformed) == (wire.decode(bytes) is none)
   claim if wire.decode(bytes) is some(:updates(ends, shares)) {
     if (old self).is_removed(ends) {
-      fails :removed(generation) and is_highest(generation, @view.owner, ends, shares)
+      fails :removed(generation) and is_highest_given(generation, @view.owner, ends, shares)
     } else if not ends.is_empty()
         or shares.is_empty()
         or shares.any(share => wire.budget_for_name(share.publisher) <= @budget) {
@@ -324,22 +325,24 @@ pub fn Node.receive(edit self, bytes: [u8]) -> Received fails Refusal {
   // A digest changes no fact, and gets updates if its sender lacks any that this node can relay.
   claim if succeeds and wire.decode(bytes) is some(:opening(peer) | :answer(peer)) {
     @view.has_facts_of(old @view)
-      and (not (@view.has_left or traffic.can_help(@budget, @view, peer))
-        or (result.replies.first() is some(reply) and traffic.advances(reply, @view, peer)))
+      and (not (@view.has_left or needs.can_help(@budget, @view, peer))
+        or (result.replies.first() is some(reply)
+          and traffic.sends_only_what_is_needed(reply, @view, peer)))
   }
 
   // No news of an end crowds those updates out, even if either node has left.
   claim if succeeds
       and wire.decode(bytes) is some(:opening(peer) | :answer(peer))
-      and traffic.can_help(@budget, @view, peer) {
-    any reply in result.replies { traffic.helps(reply, @view, peer) }
+      and needs.can_help(@budget, @view, peer) {
+    any reply in result.replies { traffic.sends_a_useful_share(reply, @view, peer) }
   }
 
   // A digest gets the news of ends that's due to its sender.
   claim if succeeds and wire.decode(bytes) is some(:opening(peer) | :answer(peer)) {
     every end: End {
-      if traffic.is_owed(end, @view, peer) and wire.budget_for_name(end.publisher) <= @budget {
-        result.replies.first() is some(reply) and traffic.tells(reply, end, @view, peer, @budget)
+      if needs.is_owed(end, @view, peer) and wire.budget_for_name(end.publisher) <= @budget {
+        result.replies.first() is some(reply)
+          and traffic.sends_end_unless_full(reply, end, @view, peer, @budget)
       }
     }
   }
@@ -347,20 +350,21 @@ pub fn Node.receive(edit self, bytes: [u8]) -> Received fails Refusal {
   // It gets no other ends, so a departed member takes no room once no digest lists it.
   claim if succeeds and wire.decode(bytes) is some(:opening(peer) | :answer(peer)) {
     every reply in result.replies {
-      not traffic.is_updates(reply) or traffic.advances(reply, @view, peer)
+      not traffic.is_updates(reply) or traffic.sends_only_what_is_needed(reply, @view, peer)
     }
   }
 
   // A run is never told of its end without being told of its successor.
   claim if succeeds and wire.decode(bytes) is some(:opening(peer) | :answer(peer)) {
-    every reply in result.replies { traffic.warns(reply, @view, peer) }
+    every reply in result.replies { traffic.sends_successor_with_ends(reply, @view, peer) }
   }
 
   // No fact holds back the news of a restart.
   claim if succeeds and wire.decode(bytes) is some(:opening(peer) | :answer(peer)) {
     every name, held in @view.replicas {
-      if traffic.has_missed_restart(peer, name, @view) {
-        result.replies.first() is some(reply) and traffic.announces(reply, name, held, @budget)
+      if needs.has_missed_restart(peer, name, @view) {
+        result.replies.first() is some(reply)
+          and traffic.sends_restart_unless_full(reply, name, held, @budget)
       }
     }
   }
@@ -396,7 +400,7 @@ pub fn Node.receive(edit self, bytes: [u8]) -> Received fails Refusal {
 
   // These three are steps in proved.stet's induction.
   claim every true_ends: List<End> {
-    if (old @view).knows_only(true_ends) and traffic.tells_only(bytes, true_ends) {
+    if (old @view).knows_only(true_ends) and traffic.sends_only_true_ends(bytes, true_ends) {
       @view.knows_only(true_ends)
     }
   }
@@ -409,9 +413,8 @@ pub fn Node.receive(edit self, bytes: [u8]) -> Received fails Refusal {
     }
   }
 
-  claim if traffic.can_relay_view(@budget, old @view)
-      and traffic.can_relay_message(@budget, bytes) {
-    traffic.can_relay_view(@budget, @view)
+  claim if needs.can_relay_view(@budget, old @view) and traffic.can_relay_message(@budget, bytes) {
+    needs.can_relay_view(@budget, @view)
   }
 
   message = wire.decode(bytes) else fail :malformed
@@ -463,7 +466,7 @@ fn Node.is_behind(self, entry: Entry) -> Bool {
 
 fn highest_generation(name: Name, ends: [End], shares: [Share]) -> Generation {
   proved require any end in ends { end.publisher == name }
-  claim is_highest(result, name, ends, shares)
+  claim is_highest_given(result, name, ends, shares)
 
   latest_end = ends.filter(end => end.publisher == name).max_by(end => end.generation)?.generation
     else panic("no end has this name")
@@ -516,7 +519,7 @@ spec fn Node.is_removed(self, ends: [End]) -> Bool {
 }
 
 // A message of updates gives this generation for the name, and no higher one.
-spec fn is_highest(generation: Generation, name: Name, ends: [End], shares: [Share]) -> Bool {
+spec fn is_highest_given(generation: Generation, name: Name, ends: [End], shares: [Share]) -> Bool {
   (ends.has(End { publisher: name, generation })
       or any share in shares { share.is_about(name, generation) })
     and (every end in ends { end.publisher != name or end.generation <= generation })

@@ -3,10 +3,12 @@
 // type's claims, so they hold after any series of them.
 import ./gossip { Generation, Name, Node, Patience, Received, Refusal }
 import ./core/digest { Digest, Entry }
+import ./core/needs { can_relay_view, is_owed }
 import ./core/payload { End, Share }
 import ./core/replica { Replica }
 import ./core/traffic {
-  advances, can_relay_message, can_relay_view, follows, is_cut_from, is_owed, tells_only, warns,
+  can_relay_message, follows, is_cut_from, sends_only_true_ends, sends_only_what_is_needed,
+  sends_successor_with_ends,
 }
 import ./core/view { View, is_among }
 import ./core/wire
@@ -38,7 +40,7 @@ pub type Cluster {
 
   // No end is made up, so a member is never dropped unless it left or somebody removed it.
   claim every _, node in @nodes { node.view.knows_only(@true_ends) }
-  claim every bytes in @sent { tells_only(bytes, @true_ends) }
+  claim every bytes in @sent { sends_only_true_ends(bytes, @true_ends) }
 
 // A publisher's own replica. One that hasn't started has published nothing.
 spec fn source_of(nodes: Map<Name, Node>, name: Name) -> Replica {
@@ -147,7 +149,7 @@ pub fn Cluster.deliver(edit self, index: Size, name: Name) {
   }
 
   prove @nodes[name].view.knows_only(@true_ends)
-  prove every bytes in replies { tells_only(bytes, @true_ends) }
+  prove every bytes in replies { sends_only_true_ends(bytes, @true_ends) }
   @sent.extend(replies)
   prove every bytes in replies { @hides_no_gap(@nodes[name], bytes) } by {
     a_digest_hides_no_gap(self, name, bytes)
@@ -236,7 +238,7 @@ fn take_reply(edit reader: Node, reply: [u8], sender: View, digest: Digest) {
   claim succeeds or sender.has_ended(before.owner, before.own().generation)
   claim if succeeds
       and sender.owner != before.owner
-      and advances(reply, sender, digest)
+      and sends_only_what_is_needed(reply, sender, digest)
       and not is_stale(sender, before)
       and not sender.has_ended(before.owner, before.own().generation) {
     has_learned(reader.view, before, sender)
@@ -244,7 +246,7 @@ fn take_reply(edit reader: Node, reply: [u8], sender: View, digest: Digest) {
 
   _ = reader.receive(reply)
   prove if sender.owner != before.owner
-      and advances(reply, sender, digest)
+      and sends_only_what_is_needed(reply, sender, digest)
       and not is_stale(sender, before)
       and not sender.has_ended(before.owner, before.own().generation) {
     has_learned(reader.view, before, sender)
@@ -276,7 +278,7 @@ pub fn a_refusal_gives_the_highest_generation(
 ) -> Refusal? {
   proved require digest.describes(node.view)
   claim if result is some(:removed(generation) | :superseded(generation)) {
-    is_highest(generation, old node.view.owner, old peer.view)
+    is_highest_known(generation, old node.view.owner, old peer.view)
   }
 
   message: wire.Message = if is_opening { :opening(digest) } else { :answer(digest) }
@@ -289,9 +291,9 @@ pub fn a_refusal_gives_the_highest_generation(
 
 fn refusal_of(bytes: [u8], edit node: Node, sender: View, digest: Digest) -> Refusal? {
   proved require digest.describes(node.view)
-  proved require is_cut_from(bytes, sender) and warns(bytes, sender, digest)
+  proved require is_cut_from(bytes, sender) and sends_successor_with_ends(bytes, sender, digest)
   claim if result is some(:removed(generation) | :superseded(generation)) {
-    is_highest(generation, old node.view.owner, sender)
+    is_highest_known(generation, old node.view.owner, sender)
   }
 
   _ = node.receive(bytes) catch refusal { return refusal }
@@ -299,7 +301,7 @@ fn refusal_of(bytes: [u8], edit node: Node, sender: View, digest: Digest) -> Ref
 }
 
 // The view knows of this generation of the name, held or ended, and of no higher one.
-spec fn is_highest(generation: Generation, name: Name, view: View) -> Bool {
+spec fn is_highest_known(generation: Generation, name: Name, view: View) -> Bool {
   generation == max(view.position(name)?.generation else -1, view.ended.get(name) else -1)
 }
 

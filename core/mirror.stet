@@ -7,7 +7,7 @@ pub type Standing = stranger | up | down
 
 pub type Seen =
   | known(Standing, Text?)  // With the key's value. A stranger's is one that's about to be deleted.
-  | misreported             // A change wasn't news, or was out of turn. No later one undoes this.
+  | misreported             // A change did nothing, or was out of turn. No later one undoes this.
 
 pub spec fn standing_of(held: Replica) -> Standing {
   if held.pulse.is_down { :down } else { :up }
@@ -49,9 +49,9 @@ pub spec fn after_changes(start: Seen, changes: [Change], publisher: Name, key: 
   if last.publisher == publisher { after_event(seen, last.event, key) } else { seen }
 }
 
-// Each change is news, and together they turn the one view into the other. A known publisher is
-// reported as left just when its run ended, and otherwise as restarted just when its generation
-// rose.
+// Each change makes a difference, and together they turn the one view into the other. A known
+// publisher is reported as left just when its run ended, and otherwise as restarted just when its
+// generation rose.
 pub spec fn are_exact(changes: [Change], before: View, after: View) -> Bool {
   (every name: Name {
     every key: Text {

@@ -1,9 +1,9 @@
 // Chooses the news of ended runs that goes in a message. A peer is only told of a run that its
 // digest lists, so the news stops taking room by itself once nobody holds that run.
 import ./digest { Digest, Entry }
+import ./needs { has_end_unless_full, is_over, is_owed, room_for_ends }
 import ./payload { End, Share }
 import ./restarts
-import ./traffic { is_over, is_owed, is_told, room_for_ends }
 import ./view { View }
 import ./wire
 
@@ -21,14 +21,14 @@ pub fn select(view: View, peer: Digest, budget: Size) -> Notices {
   claim 0 <= result.room == room_for_ends(view, peer, budget) - result.ends.sum(wire.end_size)
   claim room_for_ends(view, peer, budget) == budget - wire.updates_size(result.successor)
   claim every end in result.ends { is_owed(end, view, peer) }
-  claim if traffic.successor(view, peer) is some(held) {
+  claim if needs.successor(view, peer) is some(held) {
     result.successor == [restarts.announcement(peer.sender.publisher, held)]
   } else {
     result.successor.is_empty()
   }
 
-  claim if view.has_left or traffic.successor(view, peer) is not none { result.ends.size > 0 }
-  claim every share in result.successor { traffic.is_warning(share, view, peer) }
+  claim if view.has_left or needs.successor(view, peer) is not none { result.ends.size > 0 }
+  claim every share in result.successor { needs.announces_successor(share, view, peer) }
 
   // None is left out unless there's no room for it.
   claim every end: End {
@@ -38,7 +38,7 @@ pub fn select(view: View, peer: Digest, budget: Size) -> Notices {
   // There's always room for the two nodes' own ends, if the budget can list their names.
   claim every end: End {
     if is_owed(end, view, peer) and wire.budget_for_name(end.publisher) <= budget {
-      is_told(end, result.ends, view, peer, budget)
+      has_end_unless_full(end, result.ends, view, peer, budget)
     }
   }
 

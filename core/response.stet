@@ -2,6 +2,7 @@
 // facts, and a fact may need a whole message. So unless one message holds both, each gets its own.
 import random { Rng }
 import ./digest { Digest }
+import ./needs
 import ./notices { Notices }
 import ./payload { End, Share }
 import ./restarts
@@ -16,23 +17,24 @@ pub fn updates_for(peer: Digest, view: View, budget: Size, edit rng: Rng) -> Lis
   claim result.size <= 2 and every reply in result { traffic.is_updates(reply) }
   claim every reply in result { reply.size <= budget and traffic.is_cut_from(reply, view) }
   claim every reply in result {
-    traffic.advances(reply, view, peer) and traffic.warns(reply, view, peer)
+    traffic.sends_only_what_is_needed(reply, view, peer)
+      and traffic.sends_successor_with_ends(reply, view, peer)
   }
 
   claim if view.has_left { result.size > 0 }
-  claim if traffic.can_help(budget, view, peer) {
-    result.last() is some(reply) and traffic.helps(reply, view, peer)
+  claim if needs.can_help(budget, view, peer) {
+    result.last() is some(reply) and traffic.sends_a_useful_share(reply, view, peer)
   }
 
   claim every end: End {
-    if traffic.is_owed(end, view, peer) and wire.budget_for_name(end.publisher) <= budget {
-      result.size > 0 and traffic.tells(result[0], end, view, peer, budget)
+    if needs.is_owed(end, view, peer) and wire.budget_for_name(end.publisher) <= budget {
+      result.size > 0 and traffic.sends_end_unless_full(result[0], end, view, peer, budget)
     }
   }
 
   claim every name, held in view.replicas {
-    if traffic.has_missed_restart(peer, name, view) {
-      result.size > 0 and traffic.announces(result[0], name, held, budget)
+    if needs.has_missed_restart(peer, name, view) {
+      result.size > 0 and traffic.sends_restart_unless_full(result[0], name, held, budget)
     }
   }
 
@@ -44,8 +46,8 @@ pub fn updates_for(peer: Digest, view: View, budget: Size, edit rng: Rng) -> Lis
   announced = successor + first + fit(missed.returns, edit news_room).0
   prove every share in announced { successor.has(share) or restarts.is_due(share, view, peer) }
   prove every name, held in view.replicas {
-    if traffic.has_missed_restart(peer, name, view) {
-      traffic.is_announced(name, held, ends, announced, budget)
+    if needs.has_missed_restart(peer, name, view) {
+      needs.has_restart_unless_full(name, held, ends, announced, budget)
     }
   } by {
     prove wire.share_size(restarts.announcement(name, held))
@@ -59,12 +61,12 @@ pub fn updates_for(peer: Digest, view: View, budget: Size, edit rng: Rng) -> Lis
   shares =
     overflow + selection.select(view, peer, lags, wire.empty_updates_size + facts_room, edit rng)
   prove every share in shares {
-    share.is_cut_from(view) and traffic.is_of_use(share, view, peer)
+    share.is_cut_from(view) and needs.is_of_use(share, view, peer)
   }
 
-  prove if shares.size > 0 { traffic.is_of_use(shares[0], view, peer) }
+  prove if shares.size > 0 { needs.is_of_use(shares[0], view, peer) }
   prove every name, _ in view.replicas {
-    if traffic.has_missed_restart(peer, name, view) { shares.size > 0 }
+    if needs.has_missed_restart(peer, name, view) { shares.size > 0 }
   }
 
   if ends.is_empty() and shares.is_empty() { return [] }

@@ -1,10 +1,10 @@
 // Finds the restarts that a peer has missed. Each is announced by a share with no updates, which is
 // small enough to go ahead of all facts. The new run's own facts wait their turn.
 import ./digest { Digest }
+import ./needs { has_missed_restart }
 import ./payload { Share }
 import ./replica { Delta, Replica }
 import ./selection { Lag, are_lags }
-import ./traffic { has_missed_restart }
 import ./view { Name, View }
 
 pub data Missed {

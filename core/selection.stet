@@ -2,9 +2,9 @@
 // goes first, and `fill` takes what fits.
 import random { Rng }
 import ./digest { Digest }
+import ./needs { can_help, is_wanted }
 import ./payload { Share }
 import ./replica { Delta, Position, Replica, Update, Version, last_version }
-import ./traffic { can_help, is_wanted }
 import ./view { Name, View }
 import ./wire
 
@@ -260,7 +260,7 @@ spec fn had_its_turn(shares: [Share], view: View, lag: Lag, room: Int) -> Bool {
   }
 }
 
-// Whether there's room for the smallest share that would be news to the peer.
+// Whether there's room for the smallest share that would be new to the peer.
 spec fn could_start(held: Replica, lag: Lag, room: Int) -> Bool {
   left =
     room - wire.empty_share_size(lag.publisher, held.generation, lag.after, held.pulse.heartbeat)

@@ -131,7 +131,8 @@ fn Cluster.deliver(edit self, packet: Packet) {
   }
 }
 
-// Each change has to be news, and together they have to give what the node and its judge now say.
+// Each change has to make a difference, and together they have to give what the node and its judge
+// now say.
 fn Member.follow(edit self, changes: [Change]) {
   var departed = Map<Text, Facts>()
   for change in changes {
@@ -224,7 +225,7 @@ fn Cluster.take_membership_step(edit self, edit rng: Rng) {
   }
 }
 
-// Each of these nodes talks only to its neighbors in a line, so most news has to be relayed.
+// Each of these nodes talks only to its neighbors in a line, so most facts have to be relayed.
 fn Cluster.heal(edit self, line: [Int]) {
   for _ in 0..100 {
     for index in 1..line.size {
