@@ -25,10 +25,9 @@ pub fn missed_by(peer: Digest, view: View, lags: [Lag]) -> Missed {
       }
     }
 
-    if not lag.lacks_generation { continue }
-    if lag.is_listed {
+    if lag.peer_holds is :earlier_run {
       restarts.push(announcement(lag.publisher, view.replicas[lag.publisher]))
-    } else if view.ended.has(lag.publisher) {
+    } else if lag.peer_holds is :no_run and view.ended.has(lag.publisher) {
       returns.push(announcement(lag.publisher, view.replicas[lag.publisher]))
     }
   }

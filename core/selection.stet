@@ -11,13 +11,15 @@ import ./wire
 // One message in this many, on average, starts with a random publisher.
 const lottery_odds = 8
 
+// Which run of a publisher a peer holds, compared with the one that this node holds.
+pub type PeerHolds = no_run | earlier_run | same_run
+
 // How far a peer is behind on one publisher.
 pub data Lag {
   publisher: Name,
-  after: Version,          // The peer has everything up to here.
-  missing_updates: Size,   // Overwritten ones don't count, since they'll never be sent.
-  lacks_generation: Bool,  // The peer hasn't heard of the publisher, or of its restart.
-  is_listed: Bool,         // The peer holds some run of the publisher.
+  peer_holds: PeerHolds,
+  after: Version,         // The peer has everything up to here.
+  missing_updates: Size,  // Overwritten ones don't count, since they'll never be sent.
 }
 
 // Returns the shares of one message for the peer that sent this digest.
@@ -93,23 +95,12 @@ fn find_lag(publisher: Name, held: Replica, peer: Position?) -> Lag? {
     if position >= held.position() { return none }
     if position.generation == held.generation {
       missing_updates = held.updates_after(position.version).size
-      return Lag {
-        publisher,
-        after: position.version,
-        missing_updates,
-        lacks_generation: false,
-        is_listed: true,
-      }
+      return Lag { publisher, peer_holds: :same_run, after: position.version, missing_updates }
     }
   }
 
-  Lag {
-    publisher,
-    after: 0,
-    missing_updates: held.updates.size,
-    lacks_generation: true,
-    is_listed: peer is not none,
-  }
+  peer_holds: PeerHolds = if peer is none { :no_run } else { :earlier_run }
+  Lag { publisher, peer_holds, after: 0, missing_updates: held.updates.size }
 }
 
 // Puts those furthest behind first. Ties go by chance, so that a node's peers don't all send it the
@@ -179,7 +170,7 @@ fn fit_share(held: Replica, lag: Lag, edit room: Int) -> Share? {
   if left < 0 { return none }
 
   updates = fit_updates(held.updates_after(lag.after), edit left)
-  if updates.is_empty() and not lag.lacks_generation { return none }
+  if updates.is_empty() and lag.peer_holds is :same_run { return none }
 
   room = left
   delta = Delta { generation: held.generation, after: lag.after, updates }
@@ -213,10 +204,13 @@ spec fn lag_of(publisher: Name, held: Replica, peer: Position?) -> Lag {
 
   Lag {
     publisher,
+    peer_holds: match peer {
+      none => :no_run
+      some(position) if position.generation == held.generation => :same_run
+      else => :earlier_run
+    },
     after,
     missing_updates: held.updates.count(update => update.version > after),
-    lacks_generation: peer?.generation != held.generation,
-    is_listed: peer is not none,
   }
 }
 
@@ -240,7 +234,7 @@ spec fn Lag.is_between(self, view: View, digest: Digest) -> Bool {
 spec fn share_answers(share: Share, lag: Lag) -> Bool {
   share.publisher == lag.publisher
     and share.delta.after == lag.after
-    and (share.delta.updates.size > 0 or lag.lacks_generation)
+    and (share.delta.updates.size > 0 or lag.peer_holds is not :same_run)
 }
 
 // With `room` left over, no more of this publisher could have gone in the message.
@@ -264,7 +258,7 @@ spec fn had_its_turn(shares: [Share], view: View, lag: Lag, room: Int) -> Bool {
 spec fn could_start(held: Replica, lag: Lag, room: Int) -> Bool {
   left =
     room - wire.empty_share_size(lag.publisher, held.generation, lag.after, held.pulse.heartbeat)
-  if lag.lacks_generation { left >= 0 } else { next_fits(held, lag.after, left) }
+  if lag.peer_holds is :same_run { next_fits(held, lag.after, left) } else { left >= 0 }
 }
 
 // Whether an update is held past this version, and there's room for the first.
