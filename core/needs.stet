@@ -71,7 +71,8 @@ pub spec fn has_end_unless_full(
 pub spec fn room_for_ends(sender: View, peer: Digest, budget: Int) -> Int {
   room = budget - wire.empty_updates_size
   held = successor(sender, peer) else return room
-  room - wire.empty_share_size(peer.sender.publisher, held.generation, 0, held.pulse.heartbeat)
+  room
+    - wire.empty_share_size(peer.sender.publisher, held.generation, after: 0, held.pulse.heartbeat)
 }
 
 // The successor of a peer whose own run has ended.
@@ -124,7 +125,7 @@ pub spec fn has_restart_unless_full(
   budget: Int,
 ) -> Bool {
   if any share in shares { share.is_about(name, held.generation) } { return true }
-  size = wire.empty_share_size(name, held.generation, 0, held.pulse.heartbeat)
+  size = wire.empty_share_size(name, held.generation, after: 0, held.pulse.heartbeat)
   (every share in shares { share.delta.updates.is_empty() })
     and ends.sum(wire.end_size) + wire.updates_size(shares) + size > budget
 }

@@ -1,6 +1,7 @@
 // Chooses the news of ended runs that goes in a message. A peer is only told of a run that its
 // digest lists, so the news stops taking room by itself once nobody holds that run.
 import ./digest { Digest, Entry }
+import ./fitting { fit }
 import ./needs { has_end_unless_full, is_over, is_owed, room_for_ends }
 import ./payload { End, Share }
 import ./restarts
@@ -42,33 +43,20 @@ pub fn select(view: View, peer: Digest, budget: Size) -> Notices {
     }
   }
 
-  var ends = List<End>(), successor = List<Share>(), room = budget - wire.empty_updates_size
-  if end_of(view, peer.sender) is some(end) and view.replicas.get(end.publisher) is some(held) {
-    successor.push(restarts.announcement(end.publisher, held))
-    room -= wire.empty_share_size(end.publisher, held.generation, 0, held.pulse.heartbeat)
-  }
-
-  spec start = room
-  candidates = owed(view, peer)
-  for index, end in candidates {
-    invariant 0 <= room == start - ends.sum(wire.end_size)
-    invariant every done in candidates[..index] { ends.has(done) or wire.end_size(done) > room }
-    invariant room >= start - candidates[..index].sum(wire.end_size)
-    invariant every i in 0..index {
-      ends.has(candidates[i]) or candidates[..i + 1].sum(wire.end_size) > start
-    }
-
-    size = wire.end_size(end)
-    if size > room { continue }
-    room -= size
-    ends.push(end)
-  }
-
+  successor = announce_successor(view, peer)
+  var room = budget - wire.empty_updates_size - successor.sum(restarts.announcement_size)
+  ends = fit(owed(view, peer), wire.end_size, edit room).taken
   prove if view.has_left {
     is_owed(End { publisher: view.owner, generation: view.own().generation }, view, peer)
   }
 
   Notices { ends, successor, room }
+}
+
+fn announce_successor(view: View, peer: Digest) -> List<Share> {
+  end = end_of(view, peer.sender) else return []
+  held = view.replicas.get(end.publisher) else return []
+  [restarts.announcement(end.publisher, held)]
 }
 
 // The ends of the two nodes themselves come first, whatever the digest lists. A node that has left

@@ -2,10 +2,11 @@
 // facts, and a fact may need a whole message. So unless one message holds both, each gets its own.
 import random { Rng }
 import ./digest { Digest }
+import ./fitting { Fitted, fit }
 import ./needs
 import ./notices { Notices }
 import ./payload { End, Share }
-import ./restarts
+import ./restarts { announcement_size }
 import ./selection
 import ./traffic
 import ./view { View }
@@ -42,8 +43,9 @@ pub fn updates_for(peer: Digest, view: View, budget: Size, edit rng: Rng) -> Lis
   lags = selection.find_lags(view, peer)
   missed = restarts.missed_by(peer, view, lags)
   var news_room = room
-  (first, waiting) = fit(missed.restarts, edit news_room)
-  announced = successor + first + fit(missed.returns, edit news_room).0
+  Fitted { taken: first, left_out: waiting } =
+    fit(missed.restarts, announcement_size, edit news_room)
+  announced = successor + first + fit(missed.returns, announcement_size, edit news_room).taken
   prove every share in announced { successor.has(share) or restarts.is_due(share, view, peer) }
   prove every name, held in view.replicas {
     if needs.has_missed_restart(peer, name, view) {
@@ -51,13 +53,13 @@ pub fn updates_for(peer: Digest, view: View, budget: Size, edit rng: Rng) -> Lis
     }
   } by {
     prove wire.share_size(restarts.announcement(name, held))
-      == wire.empty_share_size(name, held.generation, 0, held.pulse.heartbeat)
+      == wire.empty_share_size(name, held.generation, after: 0, held.pulse.heartbeat)
   }
 
   // Restarts that didn't fit go ahead of the facts. Members that returned don't, since a peer that
   // can't list their names would keep missing them, and never be sent a fact.
   var facts_room = budget - wire.empty_updates_size
-  (overflow, _) = fit(waiting, edit facts_room)
+  overflow = fit(waiting, announcement_size, edit facts_room).taken
   shares =
     overflow + selection.select(view, peer, lags, wire.empty_updates_size + facts_room, edit rng)
   prove every share in shares {
@@ -80,27 +82,4 @@ pub fn updates_for(peer: Digest, view: View, budget: Size, edit rng: Rng) -> Lis
   proof traffic.updates_say(ends, announced, view, peer, budget)
   proof traffic.updates_say([], shares, view, peer, budget)
   [wire.encode(:updates(ends, announced)), wire.encode(:updates([], shares))]
-}
-
-// Returns the announcements that fit, whose size it takes out of the room, and then the others.
-fn fit(shares: [Share], edit room: Int) -> (List<Share>, List<Share>) {
-  require room >= 0
-  proved require every share in shares { share.delta.after == 0 and share.delta.updates.is_empty() }
-  claim 0 <= room == old room - result.0.sum(wire.share_size)
-  claim every share in result.0 { shares.has(share) }
-  claim every share in result.1 { shares.has(share) }
-  claim every share in shares { result.0.has(share) or wire.share_size(share) > room }
-
-  var taken = List<Share>(), others = List<Share>()
-  for share in shares {
-    size = wire.empty_share_size(share.publisher, share.delta.generation, 0, share.heartbeat)
-    if size > room {
-      others.push(share)
-    } else {
-      room -= size
-      taken.push(share)
-    }
-  }
-
-  (taken, others)
 }

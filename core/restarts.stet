@@ -6,6 +6,7 @@ import ./payload { Share }
 import ./replica { Delta, Replica }
 import ./selection { Lag, are_lags }
 import ./view { Name, View }
+import ./wire
 
 pub data Missed {
   restarts: List<Share>,  // The peer still holds an earlier run.
@@ -44,9 +45,14 @@ pub fn Missed.are_among(self, shares: [Share]) -> Bool {
   @restarts.all(due => sent.has(due.publisher)) and @returns.all(due => sent.has(due.publisher))
 }
 
+// It starts after version 0, since the peer has none of this run's updates.
 pub fn announcement(publisher: Name, held: Replica) -> Share {
   delta = Delta { generation: held.generation, after: 0, updates: [] }
   Share { publisher, delta, heartbeat: held.pulse.heartbeat }
+}
+
+pub fn announcement_size(share: Share) -> Int {
+  wire.empty_share_size(share.publisher, share.delta.generation, share.delta.after, share.heartbeat)
 }
 
 // The claims are written in these terms.
