@@ -1,6 +1,7 @@
 // Finds the restarts that a peer has missed. Each is announced by a share with no updates, which is
 // small enough to go ahead of all facts. The new run's own facts wait their turn.
 import ./digest { Digest }
+import ./fitting { Fitted, fit }
 import ./needs { has_missed_restart }
 import ./payload { Share }
 import ./replica { Delta, Replica }
@@ -53,6 +54,16 @@ pub fn announcement(publisher: Name, held: Replica) -> Share {
 
 pub fn announcement_size(share: Share) -> Int {
   wire.empty_share_size(share.publisher, share.delta.generation, share.delta.after, share.heartbeat)
+}
+
+pub fn fit_announcements(shares: [Share], edit room: Int) -> Fitted<Share> {
+  proved require room >= 0 and every share in shares { share.delta.updates.is_empty() }
+  claim 0 <= room == old room - result.taken.sum(wire.share_size)
+  claim every share in result.taken { shares.has(share) }
+  claim every share in result.left_out { shares.has(share) }
+  claim every share in shares { result.taken.has(share) or wire.share_size(share) > room }
+
+  fit(shares, announcement_size, edit room)
 }
 
 // The claims are written in these terms.

@@ -122,6 +122,39 @@ pub spec fn sends_restart_unless_full(bytes: [u8], name: Name, held: Replica, bu
   }
 }
 
+// All the messages of updates that answer a digest.
+
+pub spec fn meet_needs(replies: [List<u8>], sender: View, peer: Digest, budget: Int) -> Bool {
+  // A departed member takes no room once no digest lists it, and a run is never told of its end
+  // without being told of its successor.
+  are_needed = every reply in replies {
+    is_updates(reply)
+      and sends_only_what_is_needed(reply, sender, peer)
+      and sends_successor_with_ends(reply, sender, peer)
+  }
+
+  // The first has the ends that are due.
+  has_ends = every end: End {
+    if needs.is_owed(end, sender, peer) and wire.budget_for_name(end.publisher) <= budget {
+      replies.size > 0 and sends_end_unless_full(replies[0], end, sender, peer, budget)
+    }
+  }
+
+  // No fact holds back the news of a restart.
+  has_restarts = every name, held in sender.replicas {
+    if needs.has_missed_restart(peer, name, sender) {
+      replies.size > 0 and sends_restart_unless_full(replies[0], name, held, budget)
+    }
+  }
+
+  // No news crowds out the facts that the peer lacks, even if either node has left.
+  has_facts = not needs.can_help(budget, sender, peer)
+    or (replies.last() is some(last) and sends_a_useful_share(last, sender, peer))
+
+  least = if sender.has_left { 1 } else { 0 }
+  least <= replies.size <= 2 and are_needed and has_ends and has_restarts and has_facts
+}
+
 // Lemmas.
 
 // What holds of some ends and shares holds of the bytes that spell them.
