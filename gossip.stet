@@ -421,13 +421,11 @@ pub fn Node.receive(edit self, bytes: [u8]) -> Received fails Refusal {
   if @refusal(message) is some(reason) { fail reason }
 
   match message {
-    :opening(peer) => {
+    :opening(peer) | :answer(peer) => {
       changes = @view.hear_digest(peer)
-      Received { replies: @updates_for(peer) + [wire.encode(:answer(@digest()))], changes }
-    }
-    :answer(peer) => {
-      changes = @view.hear_digest(peer)
-      Received { replies: @updates_for(peer), changes }
+      var replies = response.updates_for(peer, @view, @budget, edit @rng)
+      if message is :opening(_) { replies.push(wire.encode(:answer(@digest()))) }
+      Received { replies, changes }
     }
     // Peers keep sending a publisher that this node can't list, so it mustn't hold back the rest.
     :updates(ends, shares) => {
@@ -448,10 +446,7 @@ fn Node.refusal(self, message: wire.Message) -> Refusal? {
       :superseded(entry.position.generation)
     }
     :updates(ends, shares) => {
-      if ends.any(end => @view.is_ended_by(end)) {
-        return :removed(highest_generation(@view.owner, ends, shares))
-      }
-
+      if @removal(ends, shares) is some(generation) { return :removed(generation) }
       if not ends.is_empty() { return none }
       needed_budget = try shares.map(share => wire.budget_for_name(share.publisher)).min()
       if needed_budget > @budget { :name_too_long(TooLarge { needed_budget }) } else { none }
@@ -464,22 +459,19 @@ fn Node.is_behind(self, entry: Entry) -> Bool {
   entry.publisher == @view.owner and entry.position > @view.own().position()
 }
 
-fn highest_generation(name: Name, ends: [End], shares: [Share]) -> Generation {
-  proved require any end in ends { end.publisher == name }
-  claim is_highest_given(result, name, ends, shares)
+// If the message ends this node's run, returns the highest generation that it gives for its name.
+fn Node.removal(self, ends: [End], shares: [Share]) -> Generation? {
+  claim (result is not none) == @is_removed(ends)
+  claim if result is some(generation) { is_highest_given(generation, @view.owner, ends, shares) }
 
-  latest_end = ends.filter(end => end.publisher == name).max_by(end => end.generation)?.generation
-    else panic("no end has this name")
-  own_shares = shares.filter(share => share.publisher == name)
-  latest_share = own_shares.max_by(share => share.delta.generation) else return latest_end
-  max(latest_end, latest_share.delta.generation)
+  latest_end = try ends.filter(end => @view.is_ended_by(end)).max_by(end => end.generation)
+  own_shares = shares.filter(share => share.publisher == @view.owner)
+  latest_share =
+    own_shares.max_by(share => share.delta.generation) else return latest_end.generation
+  max(latest_end.generation, latest_share.delta.generation)
 }
 
 fn Node.digest(edit self) -> Digest { summary.summarize(@view, @budget, edit @rng) }
-
-fn Node.updates_for(edit self, peer: Digest) -> List<List<u8>> {
-  response.updates_for(peer, @view, @budget, edit @rng)
-}
 
 // The claims are written in these terms.
 
