@@ -19,6 +19,8 @@ import ./core/traffic
 import ./core/view { View }
 import ./core/wire
 
+part core/node_terms
+
 pub type Name = view.Name
 pub type Generation = replica.Generation
 pub type Version = replica.Version
@@ -262,159 +264,41 @@ pub fn Node.receive(edit self, bytes: [u8]) -> Received fails Refusal {
   // These hold whatever the bytes are.
   claim never panics
   claim terminates
+  claim (fails :malformed) == (wire.decode(bytes) is none)
   claim if fails { identical(self, old self) }
   claim @view.is_no_older_than(old @view)
   claim @view.own() == (old @view).own() and @view.has_left == old @view.has_left
-  claim if succeeds { mirror.are_exact(result.changes, old @view, @view) }
+  claim signs.are_counted(old @view, @view)
+  claim @keeps_cluster_rules(old @view, bytes)
   claim if succeeds {
-    every reply in result.replies { reply.size <= @budget }
-  }
-
-  claim if succeeds {
-    every reply in result.replies { traffic.is_cut_from(reply, @view) }
-  }
-
-  // A message is refused just when there's a reason, and for the reason that's given.
-  claim (fails :malformed) == (wire.decode(bytes) is none)
-  claim if wire.decode(bytes) is some(:updates(ends, shares)) {
-    if (old self).is_removed(ends) {
-      fails :removed(generation) and is_highest_given(generation, @view.owner, ends, shares)
-    } else if not ends.is_empty()
-        or shares.is_empty()
-        or shares.any(share => wire.budget_for_name(share.publisher) <= @budget) {
-      succeeds
-    } else {
-      fails :name_too_long(_)
+    mirror.are_exact(result.changes, old @view, @view) and every reply in result.replies {
+      reply.size <= @budget and traffic.is_cut_from(reply, @view)
     }
   }
 
-  // No publisher is skipped without a word.
-  claim if succeeds and wire.decode(bytes) is some(:updates(_, shares)) {
-    every name: Name {
-      result.skipped.has(name)
-        == (wire.budget_for_name(name) > @budget and shares.any(share => share.publisher == name))
-    }
-  }
-
-  claim if wire.decode(bytes) is some(:opening(peer) | :answer(peer)) {
+  // A digest is answered, unless it shows that this run has been superseded.
+  claim if wire.decode(bytes) is some(message) and message is :opening(peer) | :answer(peer) {
     if any generation: Generation { @is_superseded(peer, generation) } {
       fails :superseded(generation) and @is_superseded(peer, generation)
     } else {
       succeeds
+        and @has_only_heard(peer, old @view)
+        and @has_answered(peer, is_opening: message is :opening(_), result.replies)
     }
   }
 
-  // An exchange ends: a digest gets at most two messages of updates, and updates get no reply.
-  claim if succeeds {
-    match wire.decode(bytes) {
-      some(:opening(_)) => 1 <= result.replies.size <= 3
-        and every i in 0..result.replies.size - 1 { traffic.is_updates(result.replies[i]) }
-      some(:answer(_)) => result.replies.size <= 2
-        and every reply in result.replies { traffic.is_updates(reply) }
-      else => result.replies.is_empty()
+  // Updates are taken, unless they end this run, or have nothing but names that are too long.
+  claim if wire.decode(bytes) is some(:updates(ends, shares)) {
+    if (old self).is_removed(ends) {
+      fails :removed(generation) and is_highest_given(generation, @view.owner, ends, shares)
+    } else if @are_only_long_names(ends, shares) {
+      fails :name_too_long(_)
+    } else {
+      succeeds
+        and result.replies.is_empty()
+        and @has_taken(ends, shares, old @view)
+        and @are_skipped(result.skipped, shares)
     }
-  }
-
-  // An opening is answered with a digest, after any updates.
-  claim if succeeds and wire.decode(bytes) is some(:opening(_)) {
-    result.replies.last() is some(reply) and any digest: Digest {
-      wire.spells(reply, :answer(digest)) and digest.describes(@view) and digest.asks_enough()
-    }
-  }
-
-  // A digest changes no fact, and gets updates if its sender lacks any that this node can relay.
-  claim if succeeds and wire.decode(bytes) is some(:opening(peer) | :answer(peer)) {
-    @view.has_facts_of(old @view)
-      and (not (@view.has_left or needs.can_help(@budget, @view, peer))
-        or (result.replies.first() is some(reply)
-          and traffic.sends_only_what_is_needed(reply, @view, peer)))
-  }
-
-  // No news of an end crowds those updates out, even if either node has left.
-  claim if succeeds
-      and wire.decode(bytes) is some(:opening(peer) | :answer(peer))
-      and needs.can_help(@budget, @view, peer) {
-    any reply in result.replies { traffic.sends_a_useful_share(reply, @view, peer) }
-  }
-
-  // A digest gets the news of ends that's due to its sender.
-  claim if succeeds and wire.decode(bytes) is some(:opening(peer) | :answer(peer)) {
-    every end: End {
-      if needs.is_owed(end, @view, peer) and wire.budget_for_name(end.publisher) <= @budget {
-        result.replies.first() is some(reply)
-          and traffic.sends_end_unless_full(reply, end, @view, peer, @budget)
-      }
-    }
-  }
-
-  // It gets no other ends, so a departed member takes no room once no digest lists it.
-  claim if succeeds and wire.decode(bytes) is some(:opening(peer) | :answer(peer)) {
-    every reply in result.replies {
-      not traffic.is_updates(reply) or traffic.sends_only_what_is_needed(reply, @view, peer)
-    }
-  }
-
-  // A run is never told of its end without being told of its successor.
-  claim if succeeds and wire.decode(bytes) is some(:opening(peer) | :answer(peer)) {
-    every reply in result.replies { traffic.sends_successor_with_ends(reply, @view, peer) }
-  }
-
-  // No fact holds back the news of a restart.
-  claim if succeeds and wire.decode(bytes) is some(:opening(peer) | :answer(peer)) {
-    every name, held in @view.replicas {
-      if needs.has_missed_restart(peer, name, @view) {
-        result.replies.first() is some(reply)
-          and traffic.sends_restart_unless_full(reply, name, held, @budget)
-      }
-    }
-  }
-
-  // Each sign of life counts, and nothing else does.
-  claim signs.are_counted(old @view, @view)
-  claim if succeeds and wire.decode(bytes) is some(:opening(peer) | :answer(peer)) {
-    signs.has_heard_entries(old @view, @view, peer.sender, peer.entries)
-  }
-
-  claim if succeeds and wire.decode(bytes) is some(:updates(_, shares)) {
-    signs.has_heard_shares(old @view, @view, shares.filter(share => @can_list(share.publisher)))
-  }
-
-  // It learns of just the ends that are in the message.
-  claim if succeeds and wire.decode(bytes) is some(:updates(ends, _)) {
-    @view.has_added_ends(old @view, ends)
-  }
-
-  // Nothing crosses a restart.
-  claim if succeeds and wire.decode(bytes) is some(:updates(_, shares)) {
-    @view.comes_from(old @view, shares)
-  }
-
-  // News of a restart is taken, and so are all updates that start where the view has got to,
-  // whatever else is in the message, if this node can list their publisher and neither's run has
-  // ended.
-  claim if wire.decode(bytes) is some(:updates(_, shares)) and not fails :removed(_) {
-    every share in shares {
-      wire.budget_for_name(share.publisher) > @budget or @view.has_used(share, old @view)
-    }
-  }
-
-  // These three are steps in proved.stet's induction.
-  claim every true_ends: List<End> {
-    if (old @view).knows_only(true_ends) and traffic.sends_only_true_ends(bytes, true_ends) {
-      @view.knows_only(true_ends)
-    }
-  }
-
-  claim every name: Name {
-    every source: Replica {
-      if (old @view).follows(name, source) and traffic.follows(bytes, name, source) {
-        @view.follows(name, source)
-      }
-    }
-  }
-
-  claim if needs.can_relay_view(@budget, old @view) and traffic.can_relay_message(@budget, bytes) {
-    needs.can_relay_view(@budget, @view)
   }
 
   message = wire.decode(bytes) else fail :malformed
@@ -472,50 +356,3 @@ fn Node.removal(self, ends: [End], shares: [Share]) -> Generation? {
 }
 
 fn Node.digest(edit self) -> Digest { summary.summarize(@view, @budget, edit @rng) }
-
-// The claims are written in these terms.
-
-// This is `before` with one of its own facts set or deleted, and nothing else changed. A change
-// takes the next version, which is how peers come to ask for it.
-spec fn Node.has_published(self, before: Node, key: Str, value: Str?) -> Bool {
-  (own, own_before) = (@view.own(), before.view.own())
-  @get(@name(), key) == value
-    and (every other: Text {
-      other == key or @get(@name(), other) == before.get(@name(), other)
-    })
-    and own.generation == own_before.generation
-    and own.pulse == own_before.pulse
-    and identical(@view.ended, before.view.ended)
-    and @view.has_left == before.view.has_left
-    and own.is_no_older_than(own_before)
-    and own.version() == own_before.version() + (if own_before.get(key) == value { 0 } else { 1 })
-    and every name: Name {
-      name == @name() or @view.replicas.get(name) == before.view.replicas.get(name)
-    }
-}
-
-// The peer has got further with this node's name than this node has, in that generation.
-spec fn Node.is_superseded(self, peer: Digest, generation: Generation) -> Bool {
-  any entry in [peer.sender] + peer.entries {
-    entry.publisher == @name()
-      and entry.position > @view.own().position()
-      and entry.position.generation == generation
-  }
-}
-
-// This node hasn't left, and one of the ends is of its run or a later one.
-spec fn Node.is_removed(self, ends: [End]) -> Bool {
-  not @view.has_left and any end in ends {
-    end.publisher == @view.owner and end.generation >= @view.own().generation
-  }
-}
-
-// A message of updates gives this generation for the name, and no higher one.
-spec fn is_highest_given(generation: Generation, name: Name, ends: [End], shares: [Share]) -> Bool {
-  (ends.has(End { publisher: name, generation })
-      or any share in shares { share.is_about(name, generation) })
-    and (every end in ends { end.publisher != name or end.generation <= generation })
-    and every share in shares {
-      share.publisher != name or share.delta.generation <= generation
-    }
-}
