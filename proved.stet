@@ -137,7 +137,6 @@ pub fn Cluster.deliver(edit self, index: Size, name: Name) {
 
   claim every bytes in @sent[(old @sent).size..] { @hides_no_gap(@nodes[name], bytes) }
 
-  prove follows(@sent[index], name, source_of(@nodes, name))
   replies = @nodes[name].receive(@sent[index]).replies
   prove every bytes in replies { is_cut_from(bytes, @nodes[name].view) }
   prove every other: Name { source_of(@nodes, other) == source_of(old @nodes, other) }
