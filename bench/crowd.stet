@@ -46,6 +46,7 @@ pub fn Crowd.watch_round(edit self, watch: fn([u8], [Change])) {
     peer = (opener + 1 + @rng.below(@nodes.size - 1)) % @nodes.size
     @nodes.edit_two(opener, peer, (first, second) => {
       exchange_by(edit first, edit second, (message, receiver) => {
+        // A needless draw would change the peers, and so the README's figures for bench/main.stet.
         if @loss > 0.0 and @rng.chance(@loss) { return [] }
         received = receiver.receive(message)
         watch(message, received.changes)

@@ -69,7 +69,7 @@ fn choose_facts(
 }
 
 // One message will do if the facts fit beside the ends, and themselves tell of every restart.
-fn pack(news: News, facts: List<Share>, budget: Size) -> List<List<u8>> {
+fn pack(take news: News, take facts: List<Share>, budget: Size) -> List<List<u8>> {
   if news.ends.is_empty() and facts.is_empty() { return [] }
 
   whole = wire.encode(:updates(news.ends, news.successor + facts))
@@ -137,6 +137,7 @@ proof fn either_packing_meets_needs(
   if news.ends.is_empty() and facts.is_empty() { return }
   prove if facts.size > 0 { needs.is_of_use(facts[0], view, peer) }
 
+  // A proof's lists can be longer than any real one, and `pack` doesn't return for those.
   together = news.successor + facts
   if together.size > Size.max_items() { return }
   traffic.updates_say(news.ends, together, view, peer, budget)

@@ -52,6 +52,7 @@ pub fn announcement(publisher: Name, held: Replica) -> Share {
   Share { publisher, delta, heartbeat: held.pulse.heartbeat }
 }
 
+// An announcement has no updates, so it takes just the bytes of an empty share.
 pub fn announcement_size(share: Share) -> Int {
   wire.empty_share_size(share.publisher, share.delta.generation, share.delta.after, share.heartbeat)
 }
